@@ -1,0 +1,70 @@
+// What a nest's history is, which histories are possible, and which entries fit one.
+import ./notes { Visit }
+import ./ranges { Ranges }
+
+// Days count from 1970. They reach well past the calendar, since a history may begin before the
+// first visit and end after the last.
+pub const dawn = -100_000_000
+pub const forever = 100_000_000
+pub type Day = Int where dawn <= it <= forever
+
+pub type Fate =
+  | fledges  // The egg hatches, and the chick leaves when it's old enough.
+  | dies     // The egg hatches, and the chick is lost before it's old enough to leave.
+  | fails    // The egg never hatches.
+
+// One life. It's an egg from `laid` until `opened`, and then a chick until `gone`, so a chick can't
+// exist apart from its egg. An egg that fails is gone when it's opened, which is `forever` if it
+// stays in the nest. Whatever happens on a day has happened by that day's visit.
+pub data Egg { fate: Fate, laid: Day, opened: Day, gone: Day }
+
+// The eggs are in the order that they were laid.
+pub data History { eggs: List<Egg> }
+
+pub fn Egg.is_egg_on(self, day: Int) -> Bool { @laid <= day < @opened }
+pub fn Egg.is_chick_on(self, day: Int) -> Bool { @opened <= day < @gone }
+
+pub fn History.eggs_on(self, day: Int) -> Size { @eggs.count(egg => egg.is_egg_on(day)) }
+pub fn History.chicks_on(self, day: Int) -> Size { @eggs.count(egg => egg.is_chick_on(day)) }
+
+pub fn Egg.is_possible(self, ranges: Ranges) -> Bool {
+  hatches_on_time = ranges.incubation.least <= @opened - @laid <= ranges.incubation.most
+  stay = @gone - @opened
+  match @fate {
+    :fledges => hatches_on_time and ranges.leaving.least <= stay <= ranges.leaving.most
+    :dies => hatches_on_time and 0 < stay < ranges.leaving.least
+    :fails => @laid < @opened and stay == 0
+  }
+}
+
+pub fn History.is_possible(self, ranges: Ranges) -> Bool {
+  @eggs.size <= ranges.clutch
+    and @starts_in_season(ranges)
+    and @eggs.all(egg => egg.is_possible(ranges))
+    and every i in 1..@eggs.size {
+      ranges.laying.least <= @eggs[i].laid - @eggs[i - 1].laid <= ranges.laying.most
+    }
+}
+
+fn History.starts_in_season(self, ranges: Ranges) -> Bool {
+  season = ranges.first_egg else return true
+  egg = @eggs.first() else return true
+  season.first <= egg.laid <= season.last
+}
+
+pub fn History.fits(self, visit: Visit) -> Bool {
+  eggs = @eggs_on(visit.day)
+  chicks = @chicks_on(visit.day)
+  match visit.view {
+    :clear => visit.eggs == eggs and visit.chicks == chicks
+    :obscured => visit.eggs <= eggs and visit.chicks <= chicks
+  }
+}
+
+// How many entries would have to be wrong for this history to be true.
+pub fn History.corrections(self, visits: [Visit]) -> Size {
+  visits.count(visit => not @fits(visit))
+}
+
+// How many eggs never become a chick that leaves.
+pub fn History.setbacks(self) -> Size { @eggs.count(egg => egg.fate != :fledges) }
