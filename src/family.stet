@@ -31,7 +31,7 @@ pub fn Family.with_egg(self, fate: Fate, ranges: Ranges) -> Family {
 // The history in which everything happens as late as it can. It's possible if the family is tight.
 pub fn Family.latest(self) -> History { History { eggs: @eggs.map(egg => egg.latest()) } }
 
-fn Outline.latest(self) -> Egg {
+pub fn Outline.latest(self) -> Egg {
   Egg { fate: @fate, laid: @laid.last, opened: @opened.last, gone: @gone.last }
 }
 

@@ -1,0 +1,116 @@
+// A slow, plain model of the spec, which lists every history of a small world. It calls none of the
+// program's code.
+import random
+import ./notes { Visit }
+import ./ranges { Ranges, Season, Span }
+
+const last_visit = 7
+
+// Ranges of 1 to 3 days, so that a whole life fits between the first visit and the last.
+pub fn small_ranges(edit rng: random.Rng, clutch: Int) -> Ranges {
+  first = rng.between(-3, 3)
+  Ranges {
+    clutch: u8(clutch),
+    laying: small_span(edit rng),
+    incubation: small_span(edit rng),
+    leaving: small_span(edit rng),
+    first_egg: if rng.chance(0.3) { Season { first, last: first + rng.below(3) } } else { none },
+  }
+}
+
+fn small_span(edit rng: random.Rng) -> Span {
+  least = 1 + rng.below(3)
+  Span { least: u16(least), most: u16(min(least + rng.below(2), 3)) }
+}
+
+// Visits in any order, some on the same day, and some with more than a clutch.
+pub fn random_visits(edit rng: random.Rng, clutch: Int) -> List<Visit> {
+  var visits = List<Visit>()
+  for line in 0..rng.below(9) {
+    eggs = rng.below(clutch + 1)
+    visits.push(Visit {
+      line,
+      day: rng.below(last_visit + 1),
+      eggs,
+      chicks: rng.below(clutch + 1 - eggs) + Int(rng.chance(0.05)),
+      view: if rng.chance(0.3) { :obscured } else { :clear },
+    })
+  }
+
+  visits
+}
+
+data Life { laid: Int, hatched: Int?, gone: Int, is_setback: Bool }
+
+// Returns the fewest corrections, and then the fewest setbacks, of any history.
+pub fn fewest(visits: [Visit], ranges: Ranges) -> (Int, Int) {
+  // A clutch that starts before day -12 has nothing left by day 0 but eggs that never hatch.
+  (first, last) = if ranges.first_egg is some(season) {
+    (Int(season.first), Int(season.last))
+  } else {
+    (-12, last_visit + 1)
+  }
+
+  var lives = List<Life>()
+  fewest_from(edit lives, first, last, visits, ranges)
+}
+
+// Tries these lives as they are, and with each next egg that's laid from `first` to `last`.
+fn fewest_from(
+  edit lives: List<Life>,
+  first: Int,
+  last: Int,
+  visits: [Visit],
+  ranges: Ranges,
+) -> (Int, Int) {
+  var best: (Int, Int) =
+    (visits.count(visit => is_wrong(visit, lives)), lives.count(life => life.is_setback))
+  if lives.size == ranges.clutch { return best }
+  for laid in first..=last {
+    for life in lives_from(laid, ranges) {
+      lives.push(life)
+      found = fewest_from(
+        edit lives,
+        laid + ranges.laying.least,
+        laid + ranges.laying.most,
+        visits,
+        ranges,
+      )
+      if found < best { best = found }
+      _ = lives.pop()
+    }
+  }
+
+  best
+}
+
+fn lives_from(laid: Int, ranges: Ranges) -> List<Life> {
+  var lives = List<Life>()
+  for gone in max(laid + 1, 0)..=max(laid, last_visit) + 1 {
+    lives.push(Life { laid, hatched: none, gone, is_setback: true })
+  }
+
+  for hatched in laid + ranges.incubation.least..=laid + ranges.incubation.most {
+    for age in 1..=Int(ranges.leaving.most) {
+      lives.push(Life {
+        laid,
+        hatched,
+        gone: hatched + age,
+        is_setback: age < ranges.leaving.least,
+      })
+    }
+  }
+
+  lives
+}
+
+fn is_wrong(visit: Visit, lives: [Life]) -> Bool {
+  var eggs = 0, chicks = 0
+  for life in lives {
+    if visit.day < life.laid or visit.day >= life.gone { continue }
+    if life.hatched is some(day) and day <= visit.day { chicks += 1 } else { eggs += 1 }
+  }
+
+  if visit.eggs > eggs or visit.chicks > chicks { return true }
+  visit.view == :clear and visit.eggs + visit.chicks < eggs + chicks
+}
