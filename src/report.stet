@@ -1,0 +1,98 @@
+// Words the findings for the field team, with what they can act on first.
+import time
+import ./findings { Finding }
+import ./history { Egg, forever }
+import ./notes { Visit }
+
+pub fn write(findings: [Finding]) -> Text {
+  [
+    summary(findings),
+    section("Suspect entries", findings.flat_map(finding => suspect_lines(finding))),
+    section("Histories", findings.flat_map(finding => history_lines(finding))),
+  ].join("")
+}
+
+fn section(title: Str, lines: [Text]) -> Text {
+  if lines.is_empty() { "" } else { "\n{title}\n" + lines.map(line => "  {line}\n").join("") }
+}
+
+fn summary(findings: [Finding]) -> Text {
+  entries = findings.sum(finding => finding.nest.visits.size).with_noun("entry", "entries")
+  checked = "Checked {entries} for {findings.size.with_noun("nest")}"
+  suspects = findings.sum(finding => finding.suspects.size)
+  if suspects == 0 { return "{checked}: nothing is suspect.\n" }
+
+  nests =
+    findings.filter(finding => not finding.suspects.is_empty()).map(finding => finding.nest.number)
+  "{checked}: {suspects.with_noun("suspect entry", "suspect entries")}.\n"
+    + "Look again at {numbered("nest", nests)}.\n"
+}
+
+fn suspect_lines(finding: Finding) -> List<Text> {
+  var lines = List<Text>()
+  for visit in finding.suspects {
+    expected = contents(finding.history.eggs_on(visit.day), finding.history.chicks_on(visit.day))
+    lines.push("Nest {finding.nest.number}, {date(visit.day)}, line {visit.line}")
+    lines.push("  Noted {noted(visit)}, but the history has {expected}.")
+  }
+
+  lines
+}
+
+fn noted(visit: Visit) -> Text {
+  match visit.view {
+    :clear => contents(visit.eggs, visit.chicks)
+    :obscured => "at least {contents(visit.eggs, visit.chicks)}"
+  }
+}
+
+fn contents(eggs: Int, chicks: Int) -> Text {
+  if eggs == 0 and chicks == 0 { return "an empty nest" }
+  if chicks == 0 { return eggs.with_noun("egg") }
+  if eggs == 0 { return chicks.with_noun("chick") }
+  "{eggs.with_noun("egg")} and {chicks.with_noun("chick")}"
+}
+
+fn history_lines(finding: Finding) -> List<Text> {
+  heading = "Nest {finding.nest.number}"
+  if finding.history.eggs.is_empty() { return ["{heading}: no eggs"] }
+
+  last_trusted = finding.nest.visits.last_where(visit => finding.history.fits(visit))
+    else panic("a history only has eggs if an entry that fits it calls for them")
+  var lines: List<Text> = [heading]
+  for index, egg in finding.history.eggs {
+    lines.push("  Egg {index + 1}: {life(egg, last_trusted.day)}")
+  }
+
+  lines
+}
+
+// Whatever comes after `today` is only a forecast.
+fn life(egg: Egg, today: Int) -> Text {
+  laid = "laid by {date(egg.laid)}"
+  match egg.fate {
+    :fails if egg.gone == forever => "{laid}, overdue and not expected to hatch"
+    :fails => "{laid}, lost by {date(egg.gone)}"
+    :dies => "{laid}, hatched by {date(egg.opened)}, chick lost by {date(egg.gone)}"
+    :fledges if egg.opened > today => "{laid}, due to hatch by {date(egg.opened)}"
+    :fledges if egg.gone > today =>
+      "{laid}, hatched by {date(egg.opened)}, due to leave by {date(egg.gone)}"
+    :fledges => "{laid}, hatched by {date(egg.opened)}, left by {date(egg.gone)}"
+  }
+}
+
+// Notes from either end of the calendar can imply a day that's off it.
+fn date(day: Int) -> Text {
+  if time.DayNumber.of(day) is some(number) { return "{time.Date.from_day_number(number)}" }
+  if day < 0 { "a day before the year 0" } else { "a day after the year 9999" }
+}
+
+// As in "nest 4" or "nests 4, 7 and 9".
+fn numbered(noun: Str, numbers: [Int]) -> Text {
+  "{noun}{if numbers.size == 1 { "" } else { "s" }} {listed(numbers.map(number => "{number}"))}"
+}
+
+fn listed(items: [Text]) -> Text {
+  if items.size < 2 { return items.join("") }
+  "{items[..items.size - 1].join(", ")} and {items[items.size - 1]}"
+}
