@@ -4,9 +4,23 @@ import ./notes { Nest, Visit }
 import ./ranges { Ranges }
 import ./search
 
-pub data Finding { nest: Nest, history: History, suspects: List<Visit> }
+// An entry that doesn't fit the history. If the notes can't say which of several entries is wrong,
+// `rivals` has the ones that could be corrected instead, at no more corrections in all.
+pub data Suspect { visit: Visit, rivals: List<Visit> }
+
+pub data Finding { nest: Nest, history: History, suspects: List<Suspect> }
 
 pub fn examine(nest: Nest, ranges: Ranges) -> Finding {
   history = search.best_history(nest.visits, ranges)
-  Finding { nest, history, suspects: nest.visits.filter(visit => not history.fits(visit)) }
+  misfits = nest.visits.filter(visit => not history.fits(visit))
+  suspects =
+    misfits.map(visit => Suspect { visit, rivals: rivals(visit, nest.visits, history, ranges) })
+  Finding { nest, history, suspects }
+}
+
+fn rivals(suspect: Visit, visits: [Visit], history: History, ranges: Ranges) -> List<Visit> {
+  // With the suspect counted twice, only a history that fits it can do as well as the best one did.
+  limit = history.corrections(visits) + 1
+  other = search.best_below(visits + [suspect], ranges, limit) else return []
+  visits.filter(visit => history.fits(visit) and not other.fits(visit))
 }

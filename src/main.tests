@@ -45,7 +45,7 @@ test "every kind of life is told" with scenarios {
   })
 }
 
-test "suspect entries come first, with their lines" with scenarios {
+test "suspect entries come first, with their lines and their rivals" with scenarios {
   with_tool(() => {
     result = check([
       "7,2026-11-01,1,0,clear", "7,2026-11-04,1,1,obscured", "7,2026-11-07,1,0,clear",
@@ -60,6 +60,7 @@ test "suspect entries come first, with their lines" with scenarios {
         Suspect entries
           Nest 7, 2026-11-04, line 3
             Noted at least 1 egg and 1 chick, but the history has 1 egg.
+            Or this is right, and the notes are wrong on 2026-11-01 (line 2).
           Nest 20, 2026-11-01, line 6
             Noted 22 eggs, but the history has an empty nest.
 

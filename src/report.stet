@@ -30,10 +30,15 @@ fn summary(findings: [Finding]) -> Text {
 
 fn suspect_lines(finding: Finding) -> List<Text> {
   var lines = List<Text>()
-  for visit in finding.suspects {
+  for suspect in finding.suspects {
+    visit = suspect.visit
     expected = contents(finding.history.eggs_on(visit.day), finding.history.chicks_on(visit.day))
     lines.push("Nest {finding.nest.number}, {date(visit.day)}, line {visit.line}")
     lines.push("  Noted {noted(visit)}, but the history has {expected}.")
+    if not suspect.rivals.is_empty() {
+      rivals = suspect.rivals.map(rival => "{date(rival.day)} (line {rival.line})")
+      lines.push("  Or this is right, and the notes are wrong on {listed(rivals)}.")
+    }
   }
 
   lines
