@@ -1,0 +1,146 @@
+// Finds the days on which two nests' notes look swapped.
+import ./notes { Nest, NestNumber, Visit }
+import ./ranges { Ranges }
+import ./search
+
+// `before` and `after` are the two nests' combined contradictions, as noted and once swapped back.
+pub data Swap { first: NestNumber, second: NestNumber, days: List<Int>, before: Size, after: Size }
+
+pub fn suggest(first: Nest, second: Nest, ranges: Ranges) -> Swap? {
+  pair = Pair { first: first.visits, second: second.visits, ranges }
+  before = pair.contradictions()
+  days = pair.propose_days(before)
+  after = (try pair.swapped(days).score_below(before)).contradictions
+  Swap { first: first.number, second: second.number, days, before, after }
+}
+
+data Pair { first: List<Visit>, second: List<Visit>, ranges: Ranges }
+
+fn Pair.contradictions(self) -> Size {
+  search.best_history(@first, @ranges).corrections(@first)
+    + search.best_history(@second, @ranges).corrections(@second)
+}
+
+// Of two swaps that leave as many contradictions, the likelier one needs fewer setbacks.
+data Score { contradictions: Size, setbacks: Size }
+
+Score is Ordered
+
+// Returns none unless there are fewer than `limit` contradictions.
+fn Pair.score_below(self, limit: Size) -> Score? {
+  first = try search.best_below(@first, @ranges, limit)
+  in_first = first.corrections(@first)
+  second = try search.best_below(@second, @ranges, limit - in_first)
+  Score {
+    contradictions: in_first + second.corrections(@second),
+    setbacks: first.setbacks() + second.setbacks(),
+  }
+}
+
+fn Pair.swapped(self, days: [Int]) -> Pair {
+  Pair {
+    first: exchanged(@first, @second, days),
+    second: exchanged(@second, @first, days),
+    ranges: @ranges,
+  }
+}
+
+fn exchanged(own: [Visit], other: [Visit], days: [Int]) -> List<Visit> {
+  (outside(own, days) + other.filter(visit => days.has(visit.day))).sorted_by(visit => visit.day)
+}
+
+fn outside(visits: [Visit], days: [Int]) -> List<Visit> {
+  visits.filter(visit => not days.has(visit.day))
+}
+
+// Proposing days. Nothing here has to be trusted, since `suggest` counts the contradictions itself.
+
+// A marker can be misread once, or on every visit for a while. So this swaps whichever run of
+// visits helps most, for as long as one helps.
+fn Pair.propose_days(self, before: Size) -> List<Int> {
+  candidates = @swappable_days()
+  if candidates.is_empty() { return [] }
+
+  everywhere = Stretch { first: 0, last: candidates.size - 1 }
+  var days = List<Int>(), score = Score { contradictions: before, setbacks: 0 }
+  while score.contradictions > 0 {
+    // With no setbacks and no days, this only gives way to a run with fewer contradictions.
+    var best = Run { days: [], score: Score { ..score, setbacks: 0 } }
+    @swapped(days).improve(edit best, candidates, everywhere, everywhere)
+    if best.days.is_empty() { break }
+    days = candidates.filter(day => days.has(day) != best.days.has(day))
+    score = best.score
+  }
+
+  @without_needless_days(days, score)
+}
+
+// The days on which both nests were visited, and their notes differ.
+fn Pair.swappable_days(self) -> List<Int> {
+  var days = @first.map(visit => Int(visit.day)).sorted()
+  days.dedup()
+  days.filter(
+    day => @second.any(visit => visit.day == day) and seen(@first, day) != seen(@second, day)
+  )
+}
+
+fn seen(visits: [Visit], day: Int) -> List<Visit> {
+  visits.filter(visit => visit.day == day).map(visit => Visit { ..visit, line: 0 })
+}
+
+data Run { days: List<Int>, score: Score }
+
+// Positions among the candidate days. Both ends are included.
+data Stretch { first: Int, last: Int }
+
+fn Stretch.halves(self) -> [Stretch; 2] {
+  middle = (@first + @last) / 2
+  [Stretch { first: @first, last: middle }, Stretch { first: middle + 1, last: @last }]
+}
+
+// Replaces `best` with any run that starts in `starts` and ends in `ends`, and either scores
+// better, or as well in fewer days.
+fn Pair.improve(self, edit best: Run, candidates: [Int], starts: Stretch, ends: Stretch) {
+  if starts.first > ends.last { return }
+
+  // Leaving out entries can't worsen a score. So without the days that only some of these runs
+  // have, one score is a floor for them all.
+  in_all = if starts.last <= ends.first {
+    candidates[starts.last..=ends.first]
+  } else {
+    candidates[..0]
+  }
+
+  in_some = candidates[starts.first..=ends.last].filter(day => not in_all.has(day))
+  certain = Pair {
+    first: outside(@first, in_some),
+    second: outside(@second, in_some),
+    ranges: @ranges,
+  }
+
+  limit = best.score.contradictions + Int(not best.days.is_empty())
+  floor = certain.swapped(in_all).score_below(limit) else return
+  if (floor, max(in_all.size, 1)) >= (best.score, best.days.size) { return }
+
+  if in_some.is_empty() {
+    best = Run { days: in_all, score: floor }
+  } else if starts.last - starts.first >= ends.last - ends.first {
+    for half in starts.halves() { @improve(edit best, candidates, half, ends) }
+  } else {
+    for half in ends.halves() { @improve(edit best, candidates, starts, half) }
+  }
+}
+
+// A run may pass over days that make no difference, and nobody should be sent to check those.
+fn Pair.without_needless_days(self, days: [Int], score: Score) -> List<Int> {
+  var needed: List<Int> = days, best = score
+  for day in days {
+    fewer = needed.filter(other => other != day)
+    if @swapped(fewer).score_below(best.contradictions + 1) is some(without) and without <= best {
+      needed = fewer
+      best = without
+    }
+  }
+
+  needed
+}

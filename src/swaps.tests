@@ -1,0 +1,93 @@
+import random
+import ./model
+import ./samples { clear, obscured, usual }
+
+fn swap_of(first: [Visit], second: [Visit], ranges: Ranges = usual) -> Swap? {
+  suggest(Nest { number: 1, visits: first }, Nest { number: 2, visits: second }, ranges)
+}
+
+// A clear count of eggs every third day.
+fn eggs(counts: [u8]) -> List<Visit> {
+  List.filled_by(counts.size, at => clear(u16(3 * at), counts[at], 0))
+}
+
+test "one swapped day is found" {
+  expect swap_of(eggs([2, 2, 1, 2, 2]), eggs([1, 1, 2, 1, 1]))
+    == Swap { first: 1, second: 2, days: [6], before: 1, after: 0 }
+}
+
+// Swapping the first three days would also leave no contradictions, but would lose two eggs.
+test "a run of days is found, and the one with fewer losses wins" {
+  expect swap_of(eggs([2, 2, 2, 0, 0, 0, 0, 2, 2, 2]), eggs([0, 0, 0, 2, 2, 2, 2, 0, 0, 0]))
+    == Swap { first: 1, second: 2, days: [9, 12, 15, 18], before: 3, after: 0 }
+}
+
+test "two separate days are both found" {
+  expect swap_of(eggs([2, 2, 0, 2, 2, 2, 0, 2, 2]), eggs([0, 0, 2, 0, 0, 0, 2, 0, 0]))?.days
+    == [6, 18]
+}
+
+test "a day that makes no difference is left out" {
+  var first = eggs([2, 2, 2, 1, 0, 1, 2, 2, 2]), second = eggs([1, 1, 1, 2, 0, 2, 1, 1, 1])
+  first[4] = obscured(12, 1, 0)
+  second[4] = obscured(12, 0, 0)
+  expect swap_of(first, second)?.days == [9, 15]
+}
+
+test "notes that fit aren't swapped" {
+  expect swap_of(eggs([0, 1, 2, 2]), eggs([0, 0, 1, 2])) is none
+  expect swap_of([], []) is none
+}
+
+test "a swap that only moves the contradiction isn't suggested" {
+  expect swap_of(eggs([2, 2, 7, 2, 2]), eggs([2, 2, 2, 2, 2])) is none
+}
+
+test "only a day on which both nests were visited can be swapped" {
+  expect swap_of(eggs([1, 1, 2, 1, 1]), [clear(5, 2, 0), clear(7, 2, 0)]) is none
+}
+
+fn modeled(first: [Visit], second: [Visit], days: [Int], ranges: Ranges) -> Int {
+  var one = List<Visit>(), other = List<Visit>()
+  for visit in first {
+    if days.has(visit.day) { other.push(visit) } else { one.push(visit) }
+  }
+
+  for visit in second {
+    if days.has(visit.day) { one.push(visit) } else { other.push(visit) }
+  }
+
+  model.fewest(one, ranges).0 + model.fewest(other, ranges).0
+}
+
+test "by the model, a swap helps as much as it says, and no run would help more" {
+  set_time_limit(120s)
+  var suggested = 0
+  for seed in 0..400 {
+    var rng = random.new(seed)
+    clutch = if seed < 60 { 2 } else { 1 }
+    ranges = model.small_ranges(edit rng, clutch)
+    first = model.random_visits(edit rng, clutch) + model.random_visits(edit rng, clutch)
+    second = model.random_visits(edit rng, clutch) + model.random_visits(edit rng, clutch)
+    shared = List
+      .filled_by(8, day => Int(day))
+      .filter(day => first.any(visit => visit.day == day) and second.any(visit => visit.day == day))
+
+    var left = modeled(first, second, [], ranges)
+    if swap_of(first, second, ranges) is some(swap) {
+      expect swap.before == left and swap.after < left
+      expect swap.after == modeled(first, second, swap.days, ranges)
+      expect swap.days.all(day => shared.has(day))
+      left = swap.after
+      suggested += 1
+    }
+
+    for start in 0..shared.size {
+      for end in start..shared.size {
+        expect modeled(first, second, shared[start..=end], ranges) >= left
+      }
+    }
+  }
+
+  expect suggested > 50
+}
