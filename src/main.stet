@@ -4,9 +4,9 @@
 // report.
 import cli
 import io
-import parallel
 import system
-import ./findings
+import ./colony
+import ./neighbors
 import ./notes
 import ./ranges
 import ./report
@@ -51,12 +51,12 @@ fn run(options: Options) -> Exit {
     fail bad_file(options.notes, e.problems)
   }
 
-  found = parallel.map(nests, nest => findings.examine(nest, team_ranges))
-  io.with_stdout(print => print(report.write(found))) catch e {
+  review = colony.review(nests, neighbors.by_number(nests), team_ranges)
+  io.with_stdout(print => print(report.write(review))) catch e {
     fail Failure { exit: :output_lost, messages: ["the report is incomplete: {e.text()}"] }
   }
 
-  if found.all(finding => finding.suspects.is_empty()) { :all_fit } else { :has_suspects }
+  if review.has_suspects() { :has_suspects } else { :all_fit }
 }
 
 fn main() -> u8 {

@@ -9,7 +9,7 @@ fn with_tool(scene: fn()) {
   scenarios.run(main, autostart: false, files: [("ranges", team_ranges)], scene)
 }
 
-fn check(entries: [Str], options: Str = "") -> CommandResult {
+fn check(entries: [Text], options: Str = "") -> CommandResult {
   write_file("notes", header + entries.join("\n"))
   run_command("notes --ranges ranges {options}")
 }
@@ -54,7 +54,7 @@ test "suspect entries come first, with their lines and their rivals" with scenar
     expect result == CommandResult {
       exit_code: 1,
       stdout: """
-        Checked 5 entries for 2 nests: 2 suspect entries.
+        Checked 5 entries for 2 nests: 2 suspect entries, 0 possible swaps.
         Look again at nests 7 and 20.
 
         Suspect entries
@@ -71,6 +71,47 @@ test "suspect entries come first, with their lines and their rivals" with scenar
 
         """,
     }
+  })
+}
+
+// One nest has two eggs and the other has one, but on November 20 they were noted the other way.
+fn swapped(first: Int, second: Int) -> List<Text> {
+  [10, 15, 20, 25, 30].flat_map(day => [
+    "{first},2026-11-{day},{if day == 20 { 1 } else { 2 }},0,clear",
+    "{second},2026-11-{day},{if day == 20 { 2 } else { 1 }},0,clear",
+  ])
+}
+
+test "a swap between neighbors is suggested" with scenarios {
+  with_tool(() => {
+    expect check(swapped(9, 10)).stdout.starts_with("""
+      Checked 10 entries for 2 nests: 2 suspect entries, 1 possible swap.
+      Look again at nests 9 and 10.
+
+      Possible swaps
+        Nests 9 and 10, on 2026-11-20
+          Swapping their notes would cut their contradictions from 2 to 0.
+
+      Suspect entries
+      """)
+  })
+}
+
+test "nests that aren't neighbors aren't swapped" with scenarios {
+  with_tool(() => {
+    expect check(swapped(9, 11)).stdout.contains("2 suspect entries, 0 possible swaps")
+  })
+}
+
+test "both nests of a swap are revisited, and the biggest swap comes first" with scenarios {
+  with_tool(() => {
+    entries =
+      swapped(1, 2).map(line => line.replace("2,2026-11-20,2,0,clear", "2,2026-11-20,,,obscured"))
+    report = check(entries + swapped(5, 6)).stdout
+    expect report.contains(
+      "3 suspect entries, 2 possible swaps.\nLook again at nests 1, 2, 5 and 6."
+    )
+    expect report.contains("Possible swaps\n  Nests 5 and 6")
   })
 }
 
@@ -134,7 +175,7 @@ test "damaged notes are refused or checked, without a hang or a panic" (
   nests = notes.parse(input.utf8_lossy()) catch _ { return }
   _ = tasks.isolated(
     limits: tasks.Limits { cpu: :total(5s), memory: 1 << 28 },
-    () => report.write(nests.map(nest => findings.examine(nest, usual))).size,
+    () => report.write(colony.review(nests, neighbors.by_number(nests), usual)).size,
   )
 }
 

@@ -1,14 +1,17 @@
 // Words the findings for the field team, with what they can act on first.
 import time
+import ./colony { Review }
 import ./findings { Finding }
 import ./history { Egg, forever }
 import ./notes { Visit }
+import ./swaps { Swap }
 
-pub fn write(findings: [Finding]) -> Text {
+pub fn write(review: Review) -> Text {
   [
-    summary(findings),
-    section("Suspect entries", findings.flat_map(finding => suspect_lines(finding))),
-    section("Histories", findings.flat_map(finding => history_lines(finding))),
+    summary(review),
+    section("Possible swaps", review.swaps.flat_map(swap => swap_lines(swap))),
+    section("Suspect entries", review.findings.flat_map(finding => suspect_lines(finding))),
+    section("Histories", review.findings.flat_map(finding => history_lines(finding))),
   ].join("")
 }
 
@@ -16,16 +19,22 @@ fn section(title: Str, lines: [Text]) -> Text {
   if lines.is_empty() { "" } else { "\n{title}\n" + lines.map(line => "  {line}\n").join("") }
 }
 
-fn summary(findings: [Finding]) -> Text {
-  entries = findings.sum(finding => finding.nest.visits.size).with_noun("entry", "entries")
-  checked = "Checked {entries} for {findings.size.with_noun("nest")}"
-  suspects = findings.sum(finding => finding.suspects.size)
-  if suspects == 0 { return "{checked}: nothing is suspect.\n" }
+fn summary(review: Review) -> Text {
+  entries = review.findings.sum(finding => finding.nest.visits.size).with_noun("entry", "entries")
+  checked = "Checked {entries} for {review.findings.size.with_noun("nest")}"
+  if not review.has_suspects() { return "{checked}: nothing is suspect.\n" }
 
-  nests =
-    findings.filter(finding => not finding.suspects.is_empty()).map(finding => finding.nest.number)
-  "{checked}: {suspects.with_noun("suspect entry", "suspect entries")}.\n"
-    + "Look again at {numbered("nest", nests)}.\n"
+  suspects = review.findings.sum(finding => finding.suspects.size)
+  "{checked}: {suspects.with_noun("suspect entry", "suspect entries")}, "
+    + "{review.swaps.size.with_noun("possible swap")}.\n"
+    + "Look again at {numbered("nest", review.nests_to_revisit())}.\n"
+}
+
+fn swap_lines(swap: Swap) -> List<Text> {
+  [
+    "Nests {swap.first} and {swap.second}, on {listed(swap.days.map(day => date(day)))}",
+    "  Swapping their notes would cut their contradictions from {swap.before} to {swap.after}.",
+  ]
 }
 
 fn suspect_lines(finding: Finding) -> List<Text> {
