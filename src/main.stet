@@ -1,4 +1,4 @@
-// nestcheck NOTES --ranges FILE
+// nestcheck NOTES --ranges FILE [--neighbors FILE]
 //
 // Reads the files, passes their text to the other modules, which use no ports, and prints the
 // report.
@@ -14,8 +14,9 @@ import ./report
 // Finds the most plausible history of each penguin nest, and the entries that don't fit it.
 // Exits with 0 if nothing is suspect, 1 if something is, and 2 if the input can't be read.
 data Options {
-  notes: cli.File,   // a CSV file with the columns nest, date, eggs, chicks and view
-  ranges: cli.File,  // the team's ranges for the clutch, laying, incubation and leaving
+  notes: cli.File,       // a CSV file with the columns nest, date, eggs, chicks and view
+  ranges: cli.File,      // the team's ranges for the clutch, laying, incubation and leaving
+  neighbors: cli.File?,  // a CSV file of nest,neighbor pairs, in place of consecutive numbers
 }
 
 Options is cli.Cli { notes as "NOTES" }
@@ -51,7 +52,13 @@ fn run(options: Options) -> Exit {
     fail bad_file(options.notes, e.problems)
   }
 
-  review = colony.review(nests, neighbors.by_number(nests), team_ranges)
+  pairs = if options.neighbors is some(file) {
+    neighbors.parse(read_text(file)) catch notes.Unreadable(e) { fail bad_file(file, e.problems) }
+  } else {
+    neighbors.by_number(nests)
+  }
+
+  review = colony.review(nests, pairs, team_ranges)
   io.with_stdout(print => print(report.write(review))) catch e {
     fail Failure { exit: :output_lost, messages: ["the report is incomplete: {e.text()}"] }
   }

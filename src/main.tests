@@ -103,6 +103,20 @@ test "nests that aren't neighbors aren't swapped" with scenarios {
   })
 }
 
+test "a list of neighbors replaces the numbering" with scenarios {
+  with_tool(() => {
+    write_file("pairs", "nest,neighbor\n40,9\n9,77\n")
+    report = check(swapped(1, 2) + swapped(9, 40), "--neighbors pairs").stdout
+    expect report.contains("1 possible swap.") and report.contains("Nests 9 and 40, on 2026-11-20")
+
+    write_file("pairs", "nest\n")
+    expect check([], "--neighbors pairs") == CommandResult {
+      exit_code: 2,
+      stderr: "nestcheck: pairs: the header has no column named neighbor\n",
+    }
+  })
+}
+
 test "both nests of a swap are revisited, and the biggest swap comes first" with scenarios {
   with_tool(() => {
     entries =

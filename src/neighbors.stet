@@ -10,3 +10,19 @@ pub fn by_number(nests: [Nest]) -> List<Neighbors> {
     .filter(nest => nest.number > 0 and numbers.has(nest.number - 1))
     .map(nest => Neighbors { lower: nest.number - 1, higher: nest.number })
 }
+
+// Reads the team's own list, which has a row for each pair, in either order.
+pub fn parse(text: Str) -> List<Neighbors> {
+  var pairs = Set<Neighbors>()
+  notes.each_row(text, ["nest", "neighbor"], row => {
+    nest = notes.nest_number(row, "nest")
+    neighbor = notes.nest_number(row, "neighbor")
+    if nest == neighbor {
+      fail notes.BadCell { message: "a nest can't be its own neighbor" }
+    }
+
+    pairs.add(Neighbors { lower: min(nest, neighbor), higher: max(nest, neighbor) })
+  })
+
+  pairs.keys().sorted_by(pair => (pair.lower, pair.higher))
+}
