@@ -5,7 +5,7 @@ import ./notes { Visit }
 import ./ranges { Ranges }
 
 // Both ends are included.
-pub data Window { first: Day, last: Day }
+pub data Window { first: Day, last: Day } where first <= last
 
 // An Egg, with a window in place of each day.
 pub data Outline { fate: Fate, laid: Window, opened: Window, gone: Window }
@@ -16,6 +16,20 @@ pub data Family { eggs: List<Outline> }
 data Gap { least: Day, most: Int }
 
 const any_day = Window { first: dawn, last: forever }
+
+// The part of the ranges that tightening takes for granted.
+pub spec fn Family.is_allowed(self, ranges: Ranges) -> Bool {
+  @eggs.size <= ranges.clutch
+    and if @eggs.size > 0 and ranges.first_egg is some(season) {
+      season.first <= @eggs[0].laid.first and @eggs[0].laid.last <= season.last
+    }
+}
+
+spec fn is_inside(inner: [Outline], outer: [Outline]) -> Bool {
+  inner.size == outer.size and every i in 0..inner.size {
+    outer[i].laid.first <= inner[i].laid.first and inner[i].laid.last <= outer[i].laid.last
+  }
+}
 
 // Returns the family with one more egg, about which nothing is known but its fate.
 pub fn Family.with_egg(self, fate: Fate, ranges: Ranges) -> Family {
@@ -41,9 +55,17 @@ pub fn Family.setbacks(self) -> Size { @eggs.count(egg => egg.fate != :fledges) 
 
 // Drops the days that the ranges rule out. Returns none if no history is left.
 pub fn Family.tightened(take self, ranges: Ranges) -> Family? {
+  claim if result is some(tight) and (old self).is_allowed(ranges) {
+    tight.is_allowed(ranges) and tight.latest().is_possible(ranges)
+  }
+
   var eggs = take @eggs
   while not is_tight(eggs, ranges) {
+    invariant is_inside(eggs, (old self).eggs)
+
     for i in 0..eggs.size {
+      invariant is_inside(eggs, (old self).eggs)
+
       if i > 0 {
         (eggs[i - 1].laid, eggs[i].laid) = try link(eggs[i - 1].laid, eggs[i].laid, laying(ranges))
       }
@@ -138,6 +160,12 @@ fn Outline.may_be_chick_on(self, day: Int) -> Bool {
 // Divides the family by an event that may or may not have happened by `day`. In the first half it
 // has, and in the second it hasn't. Returns none if the family leaves no doubt about that day.
 pub fn Family.split(self, day: Day) -> (Family, Family)? {
+  claim if result is some((early, late)) {
+    every ranges: Ranges {
+      if @is_allowed(ranges) { early.is_allowed(ranges) and late.is_allowed(ranges) }
+    }
+  }
+
   for i, egg in @eggs {
     (early, late) = egg.split(day) else continue
     return (@with_outline(i, early), @with_outline(i, late))

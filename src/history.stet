@@ -68,3 +68,30 @@ pub fn History.corrections(self, visits: [Visit]) -> Size {
 
 // How many eggs never become a chick that leaves.
 pub fn History.setbacks(self) -> Size { @eggs.count(egg => egg.fate != :fledges) }
+
+// In a possible history, each chick was its own egg a full incubation earlier. So there are never
+// more chicks than eggs that were laid in time, and no egg is counted again as a chick.
+pub proof fn each_chick_comes_from_one_egg(history: History, ranges: Ranges, day: Day) {
+  require history.is_possible(ranges)
+
+  claim every egg in history.eggs {
+    if egg.is_chick_on(day) {
+      egg.is_egg_on(egg.laid)
+        and egg.laid + ranges.incubation.least <= day
+        and not egg.is_egg_on(day)
+    }
+  }
+
+  claim history.chicks_on(day) <= history.eggs.count(egg => egg.laid < day)
+  claim history.eggs_on(day) + history.chicks_on(day) <= history.eggs.count(egg => egg.laid <= day)
+  claim history.eggs_on(day) + history.chicks_on(day) <= ranges.clutch
+}
+
+// Seeing less in an obscured view never rules a history out, and seeing nothing fits them all.
+pub proof fn an_obscured_view_is_only_a_minimum(history: History, visit: Visit, hidden: Visit) {
+  require hidden.view == :obscured and hidden.day == visit.day
+  require hidden.eggs <= visit.eggs and hidden.chicks <= visit.chicks
+
+  claim if history.fits(visit) { history.fits(hidden) }
+  claim if hidden.eggs == 0 and hidden.chicks == 0 { history.fits(hidden) }
+}

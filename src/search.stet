@@ -22,6 +22,8 @@ pub fn cost_of(history: History, visits: [Visit]) -> Cost {
 fn earliness(egg: Egg) -> i128 { -(egg.laid + egg.opened + egg.gone) }
 
 pub fn best_history(visits: [Visit], ranges: Ranges) -> History {
+  claim result.is_possible(ranges)
+
   // Most nests need few corrections or none, and a low limit rules out the most.
   var limit: Size = 1
   loop {
@@ -32,6 +34,8 @@ pub fn best_history(visits: [Visit], ranges: Ranges) -> History {
 
 // Returns the best history, if it needs fewer than `limit` corrections.
 pub fn best_below(visits: [Visit], ranges: Ranges, limit: Size) -> History? {
+  claim if result is some(history) { history.is_possible(ranges) }
+
   var best = Best {
     history: none,
     to_beat: Cost { corrections: limit, setbacks: 0, eggs: 0, earliness: 0 },
@@ -43,8 +47,15 @@ pub fn best_below(visits: [Visit], ranges: Ranges, limit: Size) -> History? {
 
 type Best { history: History?, to_beat: Cost }
 
+spec fn Best.is_sound(self, ranges: Ranges) -> Bool {
+  if @history is some(history) { history.is_possible(ranges) }
+}
+
 // Searches this family, and each that adds eggs to it.
 fn Best.try_clutches(edit self, family: Family, visits: [Visit], ranges: Ranges) {
+  proved require family.is_allowed(ranges) and @is_sound(ranges)
+  claim @is_sound(ranges)
+
   if not (bound(family, []) < @to_beat) { return }
   @try_family(family, visits, ranges)
   if family.eggs.size >= ranges.clutch { return }
@@ -52,6 +63,9 @@ fn Best.try_clutches(edit self, family: Family, visits: [Visit], ranges: Ranges)
 }
 
 fn Best.try_family(edit self, take loose: Family, visits: [Visit], ranges: Ranges) {
+  proved require loose.is_allowed(ranges) and @is_sound(ranges)
+  claim @is_sound(ranges)
+
   family = loose.tightened(ranges) else return
   floor = bound(family, visits)
   if not (floor < @to_beat) { return }
