@@ -1,5 +1,7 @@
 // A family is many histories at once. They have the same eggs with the same fates, and each event
 // may fall on any day of a window. The search rules out whole families without listing them.
+part proofs/family
+
 import ./history { Day, Egg, Fate, History, dawn, forever }
 import ./notes { Visit }
 import ./ranges { Ranges }
@@ -16,6 +18,25 @@ pub data Family { eggs: List<Outline> }
 data Gap { least: Day, most: Int }
 
 const any_day = Window { first: dawn, last: forever }
+
+// Whether the history is a member. Only members that are possible matter.
+pub spec fn Family.holds(self, history: History) -> Bool {
+  @eggs.size == history.eggs.size and @begins(history)
+}
+
+// Whether the history is a member, but for any later eggs.
+pub spec fn Family.begins(self, history: History) -> Bool {
+  @eggs.size <= history.eggs.size and every i in 0..@eggs.size { @eggs[i].holds(history.eggs[i]) }
+}
+
+pub spec fn Outline.holds(self, egg: Egg) -> Bool {
+  egg.fate == @fate
+    and @laid.holds(egg.laid)
+    and @opened.holds(egg.opened)
+    and @gone.holds(egg.gone)
+}
+
+spec fn Window.holds(self, day: Int) -> Bool { @first <= day <= @last }
 
 // The part of the ranges that tightening takes for granted.
 pub spec fn Family.is_allowed(self, ranges: Ranges) -> Bool {
@@ -61,10 +82,10 @@ pub fn Family.tightened(take self, ranges: Ranges) -> Family? {
 
   var eggs = take @eggs
   while not is_tight(eggs, ranges) {
-    invariant is_inside(eggs, (old self).eggs)
+    invariant is_inside(eggs, (old self).eggs) and loses_nothing(eggs, old self, ranges)
 
     for i in 0..eggs.size {
-      invariant is_inside(eggs, (old self).eggs)
+      invariant is_inside(eggs, (old self).eggs) and loses_nothing(eggs, old self, ranges)
 
       if i > 0 {
         (eggs[i - 1].laid, eggs[i].laid) = try link(eggs[i - 1].laid, eggs[i].laid, laying(ranges))
@@ -75,6 +96,14 @@ pub fn Family.tightened(take self, ranges: Ranges) -> Family? {
   }
 
   Family { eggs }
+}
+
+spec fn loses_nothing(eggs: [Outline], loose: Family, ranges: Ranges) -> Bool {
+  every history: History {
+    if history.is_possible(ranges) and loose.holds(history) {
+      every i in 0..eggs.size { i < history.eggs.size and eggs[i].holds(history.eggs[i]) }
+    }
+  }
 }
 
 fn Outline.tightened(self, ranges: Ranges) -> Outline? {
@@ -144,11 +173,13 @@ pub fn Family.may_fit(self, visit: Visit) -> Bool {
   match visit.view {
     :obscured => has_enough
     :clear => has_enough
-      and visit.eggs >= @eggs.count(egg => egg.laid.last <= day < egg.opened.first)
-      and visit.chicks >= @eggs.count(egg => egg.opened.last <= day < egg.gone.first)
+      and visit.eggs >= @eggs.count(egg => egg.must_be_egg_on(day))
+      and visit.chicks >= @eggs.count(egg => egg.must_be_chick_on(day))
   }
 }
 
+fn Outline.must_be_egg_on(self, day: Int) -> Bool { @laid.last <= day < @opened.first }
+fn Outline.must_be_chick_on(self, day: Int) -> Bool { @opened.last <= day < @gone.first }
 fn Outline.may_be_egg_on(self, day: Int) -> Bool { @laid.first <= day < @opened.last }
 
 fn Outline.may_be_chick_on(self, day: Int) -> Bool {
@@ -163,6 +194,12 @@ pub fn Family.split(self, day: Day) -> (Family, Family)? {
   claim if result is some((early, late)) {
     every ranges: Ranges {
       if @is_allowed(ranges) { early.is_allowed(ranges) and late.is_allowed(ranges) }
+    }
+  }
+
+  claim if result is some((early, late)) {
+    every history: History {
+      if @holds(history) { early.holds(history) or late.holds(history) }
     }
   }
 

@@ -1,6 +1,8 @@
 // Finds a nest's most plausible history, by branch and bound over families of histories.
-import ./family { Family }
-import ./history { Egg, Fate, History }
+part proofs/search
+
+import ./family { Family, counts_side_by_side, members_cost_no_less }
+import ./history { Egg, History }
 import ./notes { Visit }
 import ./ranges { Ranges }
 
@@ -21,8 +23,17 @@ pub fn cost_of(history: History, visits: [Visit]) -> Cost {
 
 fn earliness(egg: Egg) -> i128 { -(egg.laid + egg.opened + egg.gone) }
 
+pub spec fn is_best(history: History, visits: [Visit], ranges: Ranges) -> Bool {
+  history.is_possible(ranges) and every rival: History {
+    if rival.is_possible(ranges) { cost_of(history, visits) <= cost_of(rival, visits) }
+  }
+}
+
 pub fn best_history(visits: [Visit], ranges: Ranges) -> History {
-  claim result.is_possible(ranges)
+  claim is_best(result, visits, ranges)
+  claim every rival: History {
+    if rival.is_possible(ranges) { result.corrections(visits) <= rival.corrections(visits) }
+  }
 
   // Most nests need few corrections or none, and a low limit rules out the most.
   var limit: Size = 1
@@ -34,7 +45,15 @@ pub fn best_history(visits: [Visit], ranges: Ranges) -> History {
 
 // Returns the best history, if it needs fewer than `limit` corrections.
 pub fn best_below(visits: [Visit], ranges: Ranges, limit: Size) -> History? {
-  claim if result is some(history) { history.is_possible(ranges) }
+  claim if result is some(history) {
+    is_best(history, visits, ranges) and history.corrections(visits) < limit
+  }
+
+  claim if result is none {
+    every rival: History {
+      if rival.is_possible(ranges) { rival.corrections(visits) >= limit }
+    }
+  }
 
   var best = Best {
     history: none,
@@ -47,32 +66,62 @@ pub fn best_below(visits: [Visit], ranges: Ranges, limit: Size) -> History? {
 
 type Best { history: History?, to_beat: Cost }
 
-spec fn Best.is_sound(self, ranges: Ranges) -> Bool {
-  if @history is some(history) { history.is_possible(ranges) }
+// The cost to beat only falls, and only to that of a possible history, which is then kept.
+spec fn Best.follows(self, earlier: Best, visits: [Visit], ranges: Ranges) -> Bool {
+  self == earlier
+    or @to_beat < earlier.to_beat
+      and @history is some(history)
+      and history.is_possible(ranges)
+      and @to_beat == cost_of(history, visits)
 }
 
 // Searches this family, and each that adds eggs to it.
 fn Best.try_clutches(edit self, family: Family, visits: [Visit], ranges: Ranges) {
-  proved require family.is_allowed(ranges) and @is_sound(ranges)
-  claim @is_sound(ranges)
+  proved require family.is_allowed(ranges)
+  claim @follows(old self, visits, ranges)
+  claim every rival: History {
+    if rival.is_possible(ranges) and family.begins(rival) { @to_beat <= cost_of(rival, visits) }
+  }
+
+  prove every rival: History {
+    if rival.is_possible(ranges) and family.begins(rival) {
+      bound(family, []) <= cost_of(rival, visits)
+    }
+  } by {
+    bound_holds_with_more_eggs(family, rival, visits, ranges)
+  }
 
   if not (bound(family, []) < @to_beat) { return }
   @try_family(family, visits, ranges)
   if family.eggs.size >= ranges.clutch { return }
-  for fate in Fate.all { @try_clutches(family.with_egg(fate, ranges), visits, ranges) }
+  @try_clutches(family.with_egg(:fledges, ranges), visits, ranges)
+  @try_clutches(family.with_egg(:dies, ranges), visits, ranges)
+  @try_clutches(family.with_egg(:fails, ranges), visits, ranges)
 }
 
 fn Best.try_family(edit self, take loose: Family, visits: [Visit], ranges: Ranges) {
-  proved require loose.is_allowed(ranges) and @is_sound(ranges)
-  claim @is_sound(ranges)
+  proved require loose.is_allowed(ranges)
+  claim @follows(old self, visits, ranges)
+  claim every rival: History {
+    if rival.is_possible(ranges) and (old loose).holds(rival) { @to_beat <= cost_of(rival, visits) }
+  }
 
   family = loose.tightened(ranges) else return
   floor = bound(family, visits)
+  prove every rival: History {
+    if rival.is_possible(ranges) and family.holds(rival) { floor <= cost_of(rival, visits) }
+  } by {
+    bound_holds(family, rival, visits, ranges)
+  }
+
   if not (floor < @to_beat) { return }
 
   latest = family.latest()
   in_doubt = visits.filter(visit => not latest.fits(visit) and family.may_fit(visit))
   if in_doubt.is_empty() {
+    prove latest.corrections(visits) <= floor.corrections
+    prove latest.setbacks() == floor.setbacks
+    prove cost_of(latest, visits) <= floor
     @to_beat = cost_of(latest, visits)
     @history = latest
     return

@@ -1,5 +1,5 @@
 import random
-import ./history { forever }
+import ./history { Fate, forever }
 import ./model
 import ./ranges { Season }
 import ./samples { clear, obscured, usual }

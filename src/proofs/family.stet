@@ -1,0 +1,66 @@
+// Why a family's sure corrections are a floor for each of its members.
+part of family
+
+pub proof fn members_cost_no_less(
+  family: Family,
+  history: History,
+  visits: [Visit],
+  ranges: Ranges,
+) {
+  require family.holds(history) and history.is_possible(ranges)
+
+  claim family.sure_corrections(visits) <= history.corrections(visits)
+
+  prove every visit in visits {
+    if history.fits(visit) { family.may_fit(visit) }
+  } by {
+    may_fit_members(family, history, visit, ranges)
+  }
+}
+
+proof fn may_fit_members(family: Family, history: History, visit: Visit, ranges: Ranges) {
+  require family.holds(history) and history.is_possible(ranges) and history.fits(visit)
+
+  claim family.may_fit(visit)
+
+  day = visit.day
+  counts_side_by_side(
+    history.eggs,
+    family.eggs,
+    egg => egg.is_egg_on(day),
+    egg => egg.may_be_egg_on(day),
+  )
+  counts_side_by_side(
+    history.eggs,
+    family.eggs,
+    egg => egg.is_chick_on(day),
+    egg => egg.may_be_chick_on(day),
+  )
+  counts_side_by_side(
+    family.eggs,
+    history.eggs,
+    egg => egg.must_be_egg_on(day),
+    egg => egg.is_egg_on(day),
+  )
+  counts_side_by_side(
+    family.eggs,
+    history.eggs,
+    egg => egg.must_be_chick_on(day),
+    egg => egg.is_chick_on(day),
+  )
+}
+
+pub proof fn counts_side_by_side<A: Exact, B: Exact>(
+  xs: [A],
+  ys: [B],
+  f: fn(A) -> Bool,
+  g: fn(B) -> Bool,
+) {
+  require xs.size <= ys.size and every i in 0..xs.size {
+    if f(xs[i]) { g(ys[i]) }
+  }
+
+  claim xs.count(f) <= ys.count(g)
+
+  if xs.size > 0 { counts_side_by_side(xs[1..], ys[1..], f, g) }
+}
