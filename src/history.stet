@@ -23,6 +23,7 @@ pub data History { eggs: List<Egg> }
 
 pub fn Egg.is_egg_on(self, day: Int) -> Bool { @laid <= day < @opened }
 pub fn Egg.is_chick_on(self, day: Int) -> Bool { @opened <= day < @gone }
+pub fn Egg.is_lost(self) -> Bool { @fate != :fledges and @gone < forever }
 
 pub fn History.eggs_on(self, day: Int) -> Size { @eggs.count(egg => egg.is_egg_on(day)) }
 pub fn History.chicks_on(self, day: Int) -> Size { @eggs.count(egg => egg.is_chick_on(day)) }

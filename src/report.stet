@@ -2,7 +2,7 @@
 import time
 import ./colony { Review }
 import ./findings { Finding }
-import ./history { Egg, forever }
+import ./history { Egg }
 import ./notes { Visit }
 import ./swaps { Swap }
 
@@ -85,7 +85,7 @@ fn history_lines(finding: Finding) -> List<Text> {
 fn life(egg: Egg, today: Int) -> Text {
   laid = "laid by {date(egg.laid)}"
   match egg.fate {
-    :fails if egg.gone == forever => "{laid}, overdue and not expected to hatch"
+    :fails if not egg.is_lost() => "{laid}, overdue and not expected to hatch"
     :fails => "{laid}, lost by {date(egg.gone)}"
     :dies => "{laid}, hatched by {date(egg.opened)}, chick lost by {date(egg.gone)}"
     :fledges if egg.opened > today => "{laid}, due to hatch by {date(egg.opened)}"

@@ -29,16 +29,41 @@ pub spec fn is_best(history: History, visits: [Visit], ranges: Ranges) -> Bool {
   }
 }
 
+// The egg or its chick is first absent on the day of a clear view, which isn't itself a suspect.
+pub spec fn is_seen_missing(egg: Egg, history: History, visits: [Visit]) -> Bool {
+  any visit in visits {
+    visit.day == egg.gone and visit.view == :clear and history.fits(visit)
+  }
+}
+
 pub fn best_history(visits: [Visit], ranges: Ranges) -> History {
   claim is_best(result, visits, ranges)
   claim every rival: History {
     if rival.is_possible(ranges) { result.corrections(visits) <= rival.corrections(visits) }
   }
 
+  // An obscured view never proves a loss.
+  claim every egg in result.eggs {
+    if egg.is_lost() { is_seen_missing(egg, result, visits) }
+  }
+
+  claim if visits.all(visit => visit.view == :obscured) {
+    every egg in result.eggs { not egg.is_lost() }
+  }
+
   // Most nests need few corrections or none, and a low limit rules out the most.
   var limit: Size = 1
   loop {
-    if best_below(visits, ranges, limit) is some(history) { return history }
+    if best_below(visits, ranges, limit) is some(history) {
+      prove every at, egg in history.eggs {
+        if egg.is_lost() { is_seen_missing(egg, history, visits) }
+      } by {
+        losses_wait_for_a_clear_view(history, at, visits, ranges)
+      }
+
+      return history
+    }
+
     limit *= 2
   }
 }

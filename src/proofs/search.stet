@@ -1,4 +1,4 @@
-// Why the search may skip a family whose bound is too high.
+// Why the search may skip a family whose bound is too high, and why its losses are real.
 part of search
 
 proof fn bound_holds(family: Family, rival: History, visits: [Visit], ranges: Ranges) {
@@ -47,4 +47,37 @@ proof fn sums_side_by_side<A: Exact, B: Exact>(
   claim xs.sum(f) <= ys.sum(g)
 
   if xs.size > 0 { sums_side_by_side(xs[1..], ys[1..], f, g) }
+}
+
+// If no clear view showed the loss, then putting it off by a day would make a better history.
+proof fn losses_wait_for_a_clear_view(history: History, at: Int, visits: [Visit], ranges: Ranges) {
+  require is_best(history, visits, ranges)
+    and 0 <= at < history.eggs.size
+    and history.eggs[at].is_lost()
+
+  claim is_seen_missing(history.eggs[at], history, visits)
+
+  egg = history.eggs[at]
+  if not is_seen_missing(egg, history, visits) {
+    later = a_day_later(egg, ranges)
+    rival = History { eggs: history.eggs.with_item_at(at, later) }
+    prove rival.is_possible(ranges)
+    prove every visit in visits {
+      if history.fits(visit) { rival.fits(visit) }
+    } by {
+      count_with(history.eggs, at, later, each => each.is_egg_on(visit.day))
+      count_with(history.eggs, at, later, each => each.is_chick_on(visit.day))
+    }
+
+    prove rival.corrections(visits) <= history.corrections(visits)
+    prove rival.setbacks() <= history.setbacks()
+    prove cost_of(rival, visits) < cost_of(history, visits)
+  }
+}
+
+spec fn a_day_later(egg: Egg, ranges: Ranges) -> Egg {
+  if not egg.is_lost() { return egg }
+  gone = egg.gone + 1
+  if egg.fate == :fails { return Egg { ..egg, opened: gone, gone } }
+  Egg { ..egg, gone, fate: if gone - egg.opened < ranges.leaving.least { :dies } else { :fledges } }
 }
