@@ -9,10 +9,28 @@ import ./swaps { Swap }
 // The swaps that clear up the most come first.
 pub data Review { findings: List<Finding>, swaps: List<Swap> }
 
+pub spec fn is_justified(swap: Swap, nests: [Nest], pairs: [Neighbors], ranges: Ranges) -> Bool {
+  pairs.any(pair => pair.lower == swap.first and pair.higher == swap.second)
+    and nests.any(first => nests.any(second => swap.helps(first, second, ranges)))
+}
+
 pub fn review(nests: [Nest], pairs: [Neighbors], ranges: Ranges) -> Review {
+  claim result.findings.size == nests.size
+  claim every at, nest in nests { result.findings[at].is_right_about(nest, ranges) }
+  claim every swap in result.swaps { is_justified(swap, nests, pairs, ranges) }
+
   found = parallel.map(nests, nest => findings.examine(nest, ranges))
   by_number = Map.of(nests, nest => (nest.number, nest))
+  prove every number, nest in by_number { nest.number == number and nests.has(nest) }
   suggested = parallel.map(pairs, pair => swap_between(pair, by_number, ranges))
+  prove every at, maybe in suggested {
+    if maybe is some(swap) {
+      swap.first == pairs[at].lower
+        and swap.second == pairs[at].higher
+        and is_justified(swap, nests, pairs, ranges)
+    }
+  }
+
   Review {
     findings: found,
     swaps: suggested.filter_map(swap => swap).sorted_by(swap => swap.after - swap.before),
@@ -21,6 +39,15 @@ pub fn review(nests: [Nest], pairs: [Neighbors], ranges: Ranges) -> Review {
 
 // A nest that has no notes can't have been swapped.
 fn swap_between(pair: Neighbors, nests: Map<NestNumber, Nest>, ranges: Ranges) -> Swap? {
+  proved require every number, nest in nests { nest.number == number }
+  claim if result is some(swap) {
+    swap.first == pair.lower
+      and swap.second == pair.higher
+      and nests.get(pair.lower) is some(first)
+      and nests.get(pair.higher) is some(second)
+      and swap.helps(first, second, ranges)
+  }
+
   swaps.suggest(try nests.get(pair.lower), try nests.get(pair.higher), ranges)
 }
 

@@ -10,7 +10,25 @@ pub data Suspect { visit: Visit, rivals: List<Visit> }
 
 pub data Finding { nest: Nest, history: History, suspects: List<Suspect> }
 
+// The history is the best one, and the suspects are exactly the entries that don't fit it.
+pub spec fn Finding.is_right_about(self, nest: Nest, ranges: Ranges) -> Bool {
+  opaque
+  @nest == nest
+    and search.is_best(@history, nest.visits, ranges)
+    and @suspects.map(suspect => suspect.visit)
+      == nest.visits.filter(visit => not @history.fits(visit))
+}
+
 pub fn examine(nest: Nest, ranges: Ranges) -> Finding {
+  claim result.is_right_about(nest, ranges)
+
+  // Notes that could all be true are never called suspect.
+  claim every truth: History {
+    if truth.is_possible(ranges) and nest.visits.all(visit => truth.fits(visit)) {
+      result.suspects.is_empty()
+    }
+  }
+
   history = search.best_history(nest.visits, ranges)
   misfits = nest.visits.filter(visit => not history.fits(visit))
   suspects =

@@ -5,6 +5,8 @@ pub data Neighbors { lower: NestNumber, higher: NestNumber } where lower < highe
 
 // Nests with consecutive numbers. A gap in the numbers is a gap on the ground.
 pub fn by_number(nests: [Nest]) -> List<Neighbors> {
+  claim every pair in result { pair.higher == pair.lower + 1 }
+
   numbers = Set.of(nests.map(nest => nest.number))
   nests
     .filter(nest => nest.number > 0 and numbers.has(nest.number - 1))

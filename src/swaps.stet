@@ -1,4 +1,5 @@
 // Finds the days on which two nests' notes look swapped.
+import ./history { History }
 import ./notes { Nest, NestNumber, Visit }
 import ./ranges { Ranges }
 import ./search
@@ -6,7 +7,52 @@ import ./search
 // `before` and `after` are the two nests' combined contradictions, as noted and once swapped back.
 pub data Swap { first: NestNumber, second: NestNumber, days: List<Int>, before: Size, after: Size }
 
+// The swap is about these nests, and both of its counts are right.
+pub spec fn Swap.helps(self, first: Nest, second: Nest, ranges: Ranges) -> Bool {
+  opaque
+  @first == first.number
+    and @second == second.number
+    and @after < @before
+    and is_fewest(@before, first.visits, second.visits, [], ranges)
+    and is_fewest(@after, first.visits, second.visits, @days, ranges)
+}
+
+// With these days swapped, the two nests need `total` corrections, and can't do with fewer.
+pub spec fn is_fewest(
+  total: Int,
+  first: [Visit],
+  second: [Visit],
+  days: [Int],
+  ranges: Ranges,
+) -> Bool {
+  is_enough = any one: History {
+    any other: History {
+      one.is_possible(ranges)
+        and other.is_possible(ranges)
+        and total == misfits(one, first, second, days) + misfits(other, second, first, days)
+    }
+  }
+
+  is_needed = every one: History {
+    every other: History {
+      if one.is_possible(ranges) and other.is_possible(ranges) {
+        total <= misfits(one, first, second, days) + misfits(other, second, first, days)
+      }
+    }
+  }
+
+  is_enough and is_needed
+}
+
+// A nest answers for its neighbor's entries on the swapped days, and for its own on the rest.
+pub spec fn misfits(history: History, own: [Visit], neighbors: [Visit], days: [Int]) -> Int {
+  own.count(visit => not days.has(visit.day) and not history.fits(visit))
+    + neighbors.count(visit => days.has(visit.day) and not history.fits(visit))
+}
+
 pub fn suggest(first: Nest, second: Nest, ranges: Ranges) -> Swap? {
+  claim if result is some(swap) { swap.helps(first, second, ranges) }
+
   pair = Pair { first: first.visits, second: second.visits, ranges }
   before = pair.contradictions()
   days = pair.propose_days(before)
@@ -17,8 +63,19 @@ pub fn suggest(first: Nest, second: Nest, ranges: Ranges) -> Swap? {
 data Pair { first: List<Visit>, second: List<Visit>, ranges: Ranges }
 
 fn Pair.contradictions(self) -> Size {
-  search.best_history(@first, @ranges).corrections(@first)
-    + search.best_history(@second, @ranges).corrections(@second)
+  claim is_fewest(result, @first, @second, [], @ranges)
+
+  first = search.best_history(@first, @ranges)
+  second = search.best_history(@second, @ranges)
+  prove every history: History {
+    misfits(history, @first, @second, []) == history.corrections(@first)
+  }
+
+  prove every history: History {
+    misfits(history, @second, @first, []) == history.corrections(@second)
+  }
+
+  first.corrections(@first) + second.corrections(@second)
 }
 
 // Of two swaps that leave as many contradictions, the likelier one needs fewer setbacks.
@@ -46,6 +103,10 @@ fn Pair.swapped(self, days: [Int]) -> Pair {
 }
 
 fn exchanged(own: [Visit], other: [Visit], days: [Int]) -> List<Visit> {
+  claim every history: History {
+    history.corrections(result) == misfits(history, own, other, days)
+  }
+
   (outside(own, days) + other.filter(visit => days.has(visit.day))).sorted_by(visit => visit.day)
 }
 
