@@ -21,7 +21,6 @@ pub fn review(nests: [Nest], pairs: [Neighbors], ranges: Ranges) -> Review {
 
   found = parallel.map(nests, nest => findings.examine(nest, ranges))
   by_number = Map.of(nests, nest => (nest.number, nest))
-  prove every number, nest in by_number { nest.number == number and nests.has(nest) }
   suggested = parallel.map(pairs, pair => swap_between(pair, by_number, ranges))
   prove every at, maybe in suggested {
     if maybe is some(swap) {

@@ -24,24 +24,32 @@ proof fn may_fit_members(family: Family, history: History, visit: Visit, ranges:
   claim family.may_fit(visit)
 
   day = visit.day
+
+  // The history has no more eggs than the family may have.
   counts_side_by_side(
     history.eggs,
     family.eggs,
     egg => egg.is_egg_on(day),
     egg => egg.may_be_egg_on(day),
   )
+
+  // Nor more chicks.
   counts_side_by_side(
     history.eggs,
     family.eggs,
     egg => egg.is_chick_on(day),
     egg => egg.may_be_chick_on(day),
   )
+
+  // It has at least the eggs that the family must have.
   counts_side_by_side(
     family.eggs,
     history.eggs,
     egg => egg.must_be_egg_on(day),
     egg => egg.is_egg_on(day),
   )
+
+  // And at least the chicks.
   counts_side_by_side(
     family.eggs,
     history.eggs,

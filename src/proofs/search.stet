@@ -8,12 +8,6 @@ proof fn bound_holds(family: Family, rival: History, visits: [Visit], ranges: Ra
   claim bound(family, []) <= cost_of(rival, visits)
 
   members_cost_no_less(family, rival, visits, ranges)
-  counts_side_by_side(
-    family.eggs,
-    rival.eggs,
-    egg => egg.fate != :fledges,
-    egg => egg.fate != :fledges,
-  )
   sums_side_by_side(family.eggs, rival.eggs, egg => earliness(egg.latest()), egg => earliness(egg))
 }
 
