@@ -28,6 +28,9 @@ table Exit     | code: u8 {
   output_lost  | 3
 }
 
+// Each egg that a clutch may have makes the search about ten times slower.
+const largest_quick_clutch = 4
+
 data Failure { exit: Exit, messages: List<Text> }
 
 // Only ASCII is interpreted, so a column of remarks may be in any encoding that extends it.
@@ -56,6 +59,10 @@ fn run(options: Options) -> Exit {
     neighbors.parse(read_text(file)) catch notes.Unreadable(e) { fail bad_file(file, e.problems) }
   } else {
     neighbors.by_number(nests)
+  }
+
+  if team_ranges.clutch > largest_quick_clutch {
+    Log.line("nestcheck: warning: with a clutch of {team_ranges.clutch}, this may take very long")
   }
 
   review = colony.review(nests, pairs, team_ranges)

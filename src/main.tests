@@ -166,6 +166,15 @@ test "bad input is refused with its place, and no report" with scenarios {
   })
 }
 
+test "a clutch that's large for a penguin is checked, after a warning" with scenarios {
+  with_tool(() => {
+    write_file("ranges", team_ranges.replace("clutch 2", "clutch 5"))
+    result = check(["1,2026-11-01,5,0,clear"])
+    expect result.exit_code == 0 and result.stdout.contains("Egg 5")
+    expect result.stderr == "nestcheck: warning: with a clutch of 5, this may take very long\n"
+  })
+}
+
 test "remarks needn't be UTF-8" with scenarios {
   with_tool(() => {
     write_file("notes", concat([
