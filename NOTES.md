@@ -19,3 +19,22 @@
 5. A swap is suggested only between neighbors, and only if it reduces the two nests' combined
    contradictions.
 6. No entry is silently left out. Notes that can't be read are refused, with their line numbers.
+
+## Other rules
+- Whatever happens on a day has happened by that day's visits, so two visits on one day saw the same
+  nest. Every range is at least one day.
+- An egg may be lost at any time, or stay unhatched for good. It's never suspect for being overdue.
+- A chick that's gone before the shortest time for leaving was lost. After that, it left. It can't
+  come back, or stay past the longest time.
+- A setback is an egg that never hatches or a chick that's lost. After corrections and setbacks, ties
+  go to fewer eggs, and then to later dates.
+- The notes may start or stop at any point in a nest's season. What comes after the last entry that
+  fits is worded as due.
+- A count above the clutch is suspect. A negative or missing count is refused, but for a blank in an
+  obscured view. One unreadable line means no report.
+- A swap exchanges all of the two nests' entries on some of the days that both were visited. It's
+  built from runs of such days, the most helpful first, so other combinations may be missed. Ties go
+  to fewer setbacks, and then to fewer days.
+- Each pair of neighbors gets at most one swap, judged on the notes as written, so a nest may be in
+  two that compete. Suspects and histories are also those of the notes as written.
+- A listed neighbor that has no notes is ignored.

@@ -1,0 +1,6 @@
+# Made-up ranges. Use your own team's. Both ends of each are included.
+clutch 2                            # the most eggs in a nest
+laying 2 to 4                       # days from one egg to the next
+incubation 34 to 37                 # days from laying to hatching
+leaving 70 to 90                    # days from hatching to leaving the nest
+first-egg 2026-10-20 to 2026-11-30  # optional: when laying may start
