@@ -8,6 +8,8 @@
 - **Which nests are neighbors?** Those with consecutive numbers, unless the team lists the pairs.
 - **What is one correction?** One entry, whether one of its counts is wrong or both, and by however
   much. A nest's contradictions are the corrections that its best history needs.
+- **What does a ditto mark mean?** In CSV a lone `"` opens a quoted cell, so its line is refused,
+  even if the mark is in a column that's ignored.
 
 ## Rules that must always hold
 1. Every chick comes from exactly one earlier egg, and every proposed history keeps to the team's
@@ -32,6 +34,9 @@
   fits is worded as due.
 - A count above the clutch is suspect. A negative or missing count is refused, but for a blank in an
   obscured view. One unreadable line means no report.
+- Every bad line is reported, unless the header itself is bad. Blank rows of any length are skipped.
+- A quoted cell may have several lines, unless it could be hiding a row. That's so if it has as many
+  separators as the file has required columns, or a separator and a number that stands alone.
 - A swap exchanges all of the two nests' entries on some of the days that both were visited. It's
   built from runs of such days, the most helpful first, so other combinations may be missed. Ties go
   to fewer setbacks, and then to fewer days.

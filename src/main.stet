@@ -10,6 +10,7 @@ import ./neighbors
 import ./notes
 import ./ranges
 import ./report
+import ./sheet
 
 // Finds the most plausible history of each penguin nest, and the entries that don't fit it.
 // Exits with 0 if nothing is suspect, 1 if something is, and 2 if the input can't be read.
@@ -51,12 +52,12 @@ fn run(options: Options) -> Exit {
     fail bad_file(options.ranges, [e.message])
   }
 
-  nests = notes.parse(read_text(options.notes)) catch notes.Unreadable(e) {
+  nests = notes.parse(read_text(options.notes)) catch sheet.Unreadable(e) {
     fail bad_file(options.notes, e.problems)
   }
 
   pairs = if options.neighbors is some(file) {
-    neighbors.parse(read_text(file)) catch notes.Unreadable(e) { fail bad_file(file, e.problems) }
+    neighbors.parse(read_text(file)) catch sheet.Unreadable(e) { fail bad_file(file, e.problems) }
   } else {
     neighbors.by_number(nests)
   }

@@ -166,6 +166,22 @@ test "bad input is refused with its place, and no report" with scenarios {
   })
 }
 
+test "ditto marks can't make a suspect entry vanish" with scenarios {
+  with_tool(() => {
+    write_file(
+      "notes",
+      """
+        nest,date,eggs,chicks,view,remarks
+        1,2026-11-01,1,0,clear,"
+        1,2026-11-04,9,0,clear,"
+        """,
+    )
+    result = run_command("notes --ranges ranges")
+    expect result.exit_code == 2 and result.stdout.is_empty()
+    expect result.stderr.contains("line 2: a quote") and result.stderr.contains("line 3: a quote")
+  })
+}
+
 test "a clutch that's large for a penguin is checked, after a warning" with scenarios {
   with_tool(() => {
     write_file("ranges", team_ranges.replace("clutch 2", "clutch 5"))

@@ -1,5 +1,6 @@
 // Which nests are close enough to be mistaken for each other.
 import ./notes { Nest, NestNumber }
+import ./sheet
 
 pub data Neighbors { lower: NestNumber, higher: NestNumber } where lower < higher
 
@@ -16,11 +17,11 @@ pub fn by_number(nests: [Nest]) -> List<Neighbors> {
 // Reads the team's own list, which has a row for each pair, in either order.
 pub fn parse(text: Str) -> List<Neighbors> {
   var pairs = Set<Neighbors>()
-  notes.each_row(text, ["nest", "neighbor"], row => {
+  sheet.each_row(text, ["nest", "neighbor"], row => {
     nest = notes.nest_number(row, "nest")
     neighbor = notes.nest_number(row, "neighbor")
     if nest == neighbor {
-      fail notes.BadCell { message: "a nest can't be its own neighbor" }
+      fail sheet.BadCell { message: "a nest can't be its own neighbor" }
     }
 
     pairs.add(Neighbors { lower: min(nest, neighbor), higher: max(nest, neighbor) })

@@ -11,7 +11,7 @@ test "a listed pair counts once, whichever way it's written" {
 }
 
 test "a bad list is refused" {
-  expect parse("nest,neighbor\n3,3\n4,\n") fails notes.Unreadable {
+  expect parse("nest,neighbor\n3,3\n4,\n") fails sheet.Unreadable {
     problems: [
       "line 2: a nest can't be its own neighbor",
       `line 3: neighbor should be a whole number, not ""`,

@@ -64,3 +64,66 @@ test "a file that isn't a table of notes is refused" {
   expect problems_in(header + "1,2026-11-01,1\n")
     == ["a row has a different number of cells than the header, on line 2"]
 }
+
+// The ways in which a row gets typed. NEST stands for its nest's number.
+table Typed      | entry: Str                      | remark: Str      | is_bad: Bool {
+  plain          | "NEST,2026-11-01,1,0,clear"     | "wet"            | false
+  quoted         | "\"NEST\",2026-11-01,1,0,clear" | `"1, ""2"", 3"`  | false
+  two_lines      | "NEST,2026-11-01,,,obscured"    | "\"wet,\ncold\"" | false
+  blank          | ",,,,"                          | ""               | false
+  ditto          | "NEST,2026-11-01,1,0,clear"     | `"`              | true
+  inches         | "NEST,2026-11-01,1,0,clear"     | `5"`             | true
+  left_open      | "NEST,2026-11-01,1,0,clear"     | `"wet`           | true
+  short          | "NEST,2026-11-01,1"             | ""               | true
+  short_ditto    | "NEST,2026-11-01"               | `"`              | true
+  long           | "NEST,2026-11-01,1,0,clear"     | "wet,cold"       | true
+  bad_date       | "NEST,today,1,0,clear"          | ""               | true
+  lettered_ditto | "ANEST,2026-11-01,,,obscured"   | `"`              | true
+}
+
+// Each row's nest is numbered after its line. Either every row is read, or just the bad ones are
+// reported.
+fn check_every_row_counts(rows: [Typed], remarks_first: Bool, separator: Str, ending: Str) {
+  var text: Text = if remarks_first { "remarks,{header}" } else { "{header.trim()},remarks\n" }
+  var good = List<Int>(), bad = List<Int>()
+  for row in rows {
+    line = text.count("\n") + 1
+    entry = row.entry.replace("NEST", "{line}")
+    text.add(if remarks_first { "{row.remark},{entry}\n" } else { "{entry},{row.remark}\n" })
+    if row.is_bad { bad.push(line) } else if row != :blank { good.push(line) }
+  }
+
+  text = text.replace(",", separator).replace("\n", ending)
+  expect problems_in(text).map(problem => line_named_in(problem)) == bad
+  if bad.is_empty() {
+    expect parse(text)
+        .flat_map(nest => nest.visits.map(visit => (Int(nest.number), Int(visit.line))))
+      == good.map(line => (line, line))
+  }
+}
+
+fn line_named_in(problem: Str) -> Int {
+  rest = problem.cut_text("line ").1 else panic("no line in: {problem}")
+  rest.cut(' ').0.trim_suffix(":").to_int() else panic("no line in: {problem}")
+}
+
+test "of any three rows, each is read or reported" {
+  set_time_limit(120s)
+  remarks_first = each(false, true)
+  for first in Typed.all {
+    for second in Typed.all {
+      for third in Typed.all {
+        check_every_row_counts([first, second, third], remarks_first, ",", "\n")
+      }
+    }
+  }
+}
+
+test "in a longer file of any dialect, each row is read or reported" (
+  rows: List<Typed>,
+  remarks_first: Bool,
+) {
+  for (separator, ending) in [(",", "\n"), (";", "\r\n"), ("\t", "\n")] {
+    check_every_row_counts(rows, remarks_first, separator, ending)
+  }
+}

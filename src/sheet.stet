@@ -1,0 +1,124 @@
+// A CSV file that people have typed. Every line of it is either read or reported.
+import csv
+
+// Every problem in a file, so that they can all be mended at once.
+pub data Unreadable { problems: List<Text> }
+
+pub data BadCell { message: Text }
+
+// A row that isn't blank, and has a cell for each name in the header. It starts on `line`.
+pub type Row { pub readonly line: Size, names: [Text], cells: [Text] }
+
+pub fn Row.cell(self, column: Str) -> Str {
+  at = @names.find_where(name => name == column)
+    else panic("the header was checked for this column")
+  @cells[at].trim()
+}
+
+// `columns` are the ones that the file has to have.
+data Sheet { lines: List<Str>, separator: csv.Separator, columns: [Str] }
+
+// A row's lines, from `start` to just before `end`, counting from 0.
+data Extent { start: Size, end: Size }
+
+// Passes on each row that isn't blank, from a file that has to have these columns.
+pub fn each_row(text: Str, columns: [Str], handle: fn(Row) fails BadCell) {
+  sheet = Sheet { lines: text.lines(), separator: csv.guess_separator(text), columns }
+  var header: List<Text>? = none, problems = List<Text>()
+  for extent in sheet.extents() {
+    line = extent.start + 1
+    cells = sheet.cells(extent) catch e {
+      problems.push(e.message(line))
+      if header is none { fail Unreadable { problems } }
+      continue
+    }
+
+    if cells.all(cell => cell.is_blank()) { continue }
+    if header is some(names) {
+      if cells.size == names.size {
+        handle(Row { line, names, cells }) catch e { problems.push("line {line}: {e.message}") }
+      } else {
+        problems.push(BadRow.malformed(:wrong_cell_count).message(line))
+      }
+    } else {
+      header = sheet.checked_names(cells, line)
+    }
+  }
+
+  if header is none { fail lacking(columns) }
+  if not problems.is_empty() { fail Unreadable { problems } }
+}
+
+fn Sheet.checked_names(self, header: [Text], line: Size) -> List<Text> {
+  names = header.map(name => name.trim().lower_ascii())
+  given = names.filter(name => not name.is_empty())
+  if Set.of(given).size < given.size {
+    fail Unreadable { problems: [BadRow.malformed(:duplicate_column).message(line)] }
+  }
+
+  missing = @columns.filter(column => not names.any(name => name == column))
+  if not missing.is_empty() { fail lacking(missing) }
+  names
+}
+
+fn lacking(columns: [Str]) -> Unreadable {
+  Unreadable { problems: ["the header has no column named {columns.join(" or ")}"] }
+}
+
+// Divides the lines into rows.
+fn Sheet.extents(self) -> List<Extent> {
+  var extents = List<Extent>(), start: Size = 0
+  while start < @lines.size {
+    extent = @extent_from(start)
+    extents.push(extent)
+    start = extent.end
+  }
+
+  extents
+}
+
+// A quote that's left open takes in the lines as far as the one that closes it, but only if they
+// make a sound row. Otherwise it spoils just its own line, and the next ones are still read.
+fn Sheet.extent_from(self, start: Size) -> Extent {
+  alone = Extent { start, end: start + 1 }
+  if not has_odd_quote(@lines[start]) { return alone }
+  between = @lines[alone.end..].find_where(line => has_odd_quote(line)) else return alone
+  joined = Extent { start, end: alone.end + between + 1 }
+  _ = @cells(joined) catch _ { return alone }
+  joined
+}
+
+fn has_odd_quote(line: Str) -> Bool { line.bytes.count(byte => byte == '"') % 2 == 1 }
+
+type BadRow = malformed(csv.ErrorKind) | hides_a_row
+
+fn BadRow.message(self, line: Size) -> Text {
+  match self {
+    :malformed(:unclosed_quote) | :hides_a_row =>
+      "line {line}: a quote isn't closed on this line, and could hide the next ones "
+        + "(write out a ditto mark, or put the cell on one line)"
+    :malformed(kind) => "{csv.ParseError { line, kind }}"
+  }
+}
+
+fn Sheet.cells(self, extent: Extent) -> List<Text> {
+  text = @lines[extent.start..extent.end].join("\n")
+  var rows = csv.rows(text, @separator) catch e { fail BadRow.malformed(e.kind) }
+  cells = rows.pop() else return []
+  if not rows.is_empty() or cells.any(cell => @may_hide_a_row(cell)) { fail BadRow.hides_a_row }
+  cells
+}
+
+// To CSV, two ditto marks are the quotes around one cell, with whole rows inside it. A remark may
+// really have several lines, though, so a cell is only doubted if it reads like part of a table.
+fn Sheet.may_hide_a_row(self, cell: Str) -> Bool {
+  if not cell.has('\n') and not cell.has('\r') { return false }
+  pieces = cell.split(@separator).list()
+  pieces.size > @columns.size or pieces.size > 1 and pieces.any(piece => has_bare_number(piece))
+}
+
+const line_breaks = ascii_set("\r\n")
+
+fn has_bare_number(text: Str) -> Bool {
+  text.split_in(line_breaks).any(line => line.trim().to_int() is not none)
+}

@@ -1,0 +1,58 @@
+const header = "nest,eggs,remarks\n"
+
+// The lines of the rows that were passed on, and the problems with the rest.
+fn outcome(text: Str) -> (List<Int>, List<Text>) {
+  var lines = List<Int>()
+  each_row(text, ["nest", "eggs"], row => lines.push(row.line)) catch e {
+    return (lines, e.problems)
+  }
+
+  (lines, [])
+}
+
+fn open_quote(line: Int) -> Text {
+  "line {line}: a quote isn't closed on this line, and could hide the next ones "
+    + "(write out a ditto mark, or put the cell on one line)"
+}
+
+fn wrong_size(line: Int) -> Text {
+  "a row has a different number of cells than the header, on line {line}"
+}
+
+test "two ditto marks don't swallow a row" {
+  second = each(`2,0,"`, `2,"`, `two,none,"`)
+  expect outcome("{header}1,0,\"\n{second}\n") == ([], [open_quote(2), open_quote(3)])
+}
+
+test "the rows between two ditto marks are still read" {
+  expect outcome("{header}1,0,\"\n2,0,wet\n3\n4,0,\"\n5,0,\n")
+    == ([3, 6], [open_quote(2), wrong_size(4), open_quote(5)])
+}
+
+test "a ditto mark hides nothing in the first column, in the header or before a lone CR" {
+  expect outcome("remarks,nest,eggs\n\",1,0\n\",2,0\n") == ([], [open_quote(2), open_quote(3)])
+  expect outcome("nest,eggs,\"\n1,0,\"\n") == ([], [open_quote(1)])
+  expect outcome("{header}1,0,\"\r2,0,\"\n") == ([], [open_quote(2)])
+}
+
+test "a remark may have several lines" {
+  remark = each("wet, windy\n\nskua \"\"Bob\"\" nearby", "band\r\n4471\r\n", "\n\n")
+  expect outcome("{header}1,0,\"{remark}\"\n2,0,\n") == ([2, 5], [])
+  expect outcome("nest,remarks,eggs\n1,\"{remark}\",0\n2,,0\n") == ([2, 5], [])
+}
+
+test "reading goes on after a row that's malformed" {
+  (lines, problems) = outcome("{header}1,0\n2,0,,\n3,0,5\" deep\n4,0,\"a\"b\n5,0,a\rb\n6,0,\n")
+  expect lines == [7] and problems.size == 5
+  for at, problem in problems { expect problem.contains("on line {at + 2}") }
+}
+
+test "blank rows of any length are skipped, and still count as lines" {
+  expect outcome("\n,,\n{header} \n,\n1,0,\n,,,,\n") == ([6], [])
+}
+
+test "a column can't be named twice, though several may have no name" {
+  expect outcome("\nnest,eggs, Eggs\n1,0,2\n")
+    == ([], ["two columns have the same name, on line 2"])
+  expect outcome("nest,,eggs,\n1,,0,\n") == ([2], [])
+}
