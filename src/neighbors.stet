@@ -16,16 +16,15 @@ pub fn by_number(nests: [Nest]) -> List<Neighbors> {
 
 // Reads the team's own list, which has a row for each pair, in either order.
 pub fn parse(text: Str) -> List<Neighbors> {
-  var pairs = Set<Neighbors>()
-  sheet.each_row(text, ["nest", "neighbor"], row => {
+  pairs = sheet.read_rows(text, ["nest", "neighbor"], row => {
     nest = notes.nest_number(row, "nest")
     neighbor = notes.nest_number(row, "neighbor")
     if nest == neighbor {
       fail sheet.BadCell { message: "a nest can't be its own neighbor" }
     }
 
-    pairs.add(Neighbors { lower: min(nest, neighbor), higher: max(nest, neighbor) })
+    Neighbors { lower: min(nest, neighbor), higher: max(nest, neighbor) }
   })
 
-  pairs.keys().sorted_by(pair => (pair.lower, pair.higher))
+  Set.of(pairs).keys().sorted_by(pair => (pair.lower, pair.higher))
 }

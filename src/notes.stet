@@ -14,16 +14,40 @@ pub data Visit { line: Size, day: time.DayNumber, eggs: Count, chicks: Count, vi
 
 pub data Nest { number: NestNumber, visits: List<Visit> }
 
+data Entry { nest: NestNumber, visit: Visit }
+
 // Returns the nests in order of number, each with its visits in order of date.
 pub fn parse(text: Str) -> List<Nest> {
-  var visits_by_nest = Map<NestNumber, List<Visit>>()
-  sheet.each_row(text, ["nest", "date", "eggs", "chicks", "view"], row => {
-    visits_by_nest.get_or_insert(nest_number(row, "nest"), []).push(parse_visit(row))
-  })
+  by_nest(sheet.read_rows(text, ["nest", "date", "eggs", "chicks", "view"], row => {
+    Entry { nest: nest_number(row, "nest"), visit: parse_visit(row) }
+  }))
+}
 
-  visits_by_nest
-    .map((number, visits) => Nest { number, visits: visits.sorted_by(visit => visit.day) })
+// No entry is lost, repeated or filed under another nest.
+fn by_nest(entries: [Entry]) -> List<Nest> {
+  claim every entry in entries { result.any(nest => nest.number == entry.nest) }
+  claim every i in 1..result.size { result[i - 1].number < result[i].number }
+  claim every nest in result {
+    has_just(nest, entries.filter(entry => entry.nest == nest.number))
+  }
+
+  entries
+    .group_by(entry => entry.nest)
+    .map((number, own) => nest_of(number, own))
     .sorted_by(nest => nest.number)
+}
+
+// The nest's visits are those of these entries, in order of date.
+spec fn has_just(nest: Nest, entries: [Entry]) -> Bool {
+  opaque
+  is_permutation(nest.visits, entries.map(entry => entry.visit))
+    and every i in 1..nest.visits.size { nest.visits[i - 1].day <= nest.visits[i].day }
+}
+
+fn nest_of(number: NestNumber, entries: [Entry]) -> Nest {
+  claim result.number == number and has_just(result, entries)
+
+  Nest { number, visits: entries.map(entry => entry.visit).sorted_by(visit => visit.day) }
 }
 
 fn parse_visit(row: Row) -> Visit {

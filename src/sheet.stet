@@ -21,39 +21,54 @@ data Sheet { lines: List<Str>, separator: csv.Separator, columns: [Str] }
 // A row's lines, from `start` to just before `end`, counting from 0.
 data Extent { start: Size, end: Size }
 
-// Passes on each row that isn't blank, from a file that has to have these columns.
-pub fn each_row(text: Str, columns: [Str], handle: fn(Row) fails BadCell) {
-  sheet = Sheet { lines: text.lines(), separator: csv.guess_separator(text), columns }
-  var header: List<Text>? = none, problems = List<Text>()
-  for extent in sheet.extents() {
-    line = extent.start + 1
-    cells = sheet.cells(extent) catch e {
-      problems.push(e.message(line))
-      if header is none { fail Unreadable { problems } }
-      continue
-    }
+fn Extent.line(self) -> Size { @start + 1 }
 
-    if cells.all(cell => cell.is_blank()) { continue }
-    if header is some(names) {
-      if cells.size == names.size {
-        handle(Row { line, names, cells }) catch e { problems.push("line {line}: {e.message}") }
-      } else {
-        problems.push(BadRow.malformed(:wrong_cell_count).message(line))
-      }
-    } else {
-      header = sheet.checked_names(cells, line)
+// Converts each row that isn't blank, from a file that has to have these columns.
+pub fn read_rows<T: Owned>(
+  text: Str,
+  columns: [Str],
+  convert: fn(Row) -> T fails BadCell,
+) -> List<T> {
+  sheet = Sheet { lines: text.lines(), separator: csv.guess_separator(text), columns }
+  sheet.convert_rows(sheet.filled_rows(), convert)
+}
+
+// The first of the rows is the header.
+fn Sheet.convert_rows<T: Owned>(
+  self,
+  rows: [Extent],
+  convert: fn(Row) -> T fails BadCell,
+) -> List<T> {
+  // Every other row gives a value, or else the file is refused.
+  claim if succeeds { result.size == rows.size - 1 }
+
+  names = @names(rows.first() else fail lacking(@columns))
+  var values = List<T>(), problems = List<Text>()
+  for done, row in rows[1..] {
+    invariant values.size + problems.size == done
+
+    {
+      cells = @cells(row)
+      if cells.size != names.size { fail BadRow.malformed(:wrong_cell_count) }
+      values.push(convert(Row { line: row.line(), names, cells }))
+    } catch e {
+      problems.push(match e {
+        BadRow(bad) => bad.message(row.line())
+        BadCell(bad) => "line {row.line()}: {bad.message}"
+      })
     }
   }
 
-  if header is none { fail lacking(columns) }
   if not problems.is_empty() { fail Unreadable { problems } }
+  values
 }
 
-fn Sheet.checked_names(self, header: [Text], line: Size) -> List<Text> {
-  names = header.map(name => name.trim().lower_ascii())
+fn Sheet.names(self, header: Extent) -> List<Text> {
+  cells = @cells(header) catch e { fail Unreadable { problems: [e.message(header.line())] } }
+  names = cells.map(name => name.trim().lower_ascii())
   given = names.filter(name => not name.is_empty())
   if Set.of(given).size < given.size {
-    fail Unreadable { problems: [BadRow.malformed(:duplicate_column).message(line)] }
+    fail Unreadable { problems: [BadRow.malformed(:duplicate_column).message(header.line())] }
   }
 
   missing = @columns.filter(column => not names.any(name => name == column))
@@ -65,10 +80,32 @@ fn lacking(columns: [Str]) -> Unreadable {
   Unreadable { problems: ["the header has no column named {columns.join(" or ")}"] }
 }
 
+fn Sheet.filled_rows(self) -> List<Extent> { @extents().filter(row => not @is_blank(row)) }
+
+fn Sheet.is_blank(self, row: Extent) -> Bool {
+  cells = @cells(row) catch _ { return false }
+  cells.all(cell => cell.is_blank())
+}
+
+// Each of the first `count` lines is in exactly one of the rows.
+spec fn covers(rows: [Extent], count: Int) -> Bool {
+  (if rows.size == 0 {
+    count == 0
+  } else {
+    rows[0].start == 0 and rows[rows.size - 1].end == count
+  })
+    and every row in rows { row.start < row.end }
+    and every i in 1..rows.size { rows[i].start == rows[i - 1].end }
+}
+
 // Divides the lines into rows.
 fn Sheet.extents(self) -> List<Extent> {
+  claim covers(result, @lines.size)
+
   var extents = List<Extent>(), start: Size = 0
   while start < @lines.size {
+    invariant start <= @lines.size and covers(extents, start)
+
     extent = @extent_from(start)
     extents.push(extent)
     start = extent.end

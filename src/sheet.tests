@@ -3,7 +3,10 @@ const header = "nest,eggs,remarks\n"
 // The lines of the rows that were passed on, and the problems with the rest.
 fn outcome(text: Str) -> (List<Int>, List<Text>) {
   var lines = List<Int>()
-  each_row(text, ["nest", "eggs"], row => lines.push(row.line)) catch e {
+  _ = read_rows(text, ["nest", "eggs"], row => {
+    lines.push(row.line)
+    row.line
+  }) catch e {
     return (lines, e.problems)
   }
 
