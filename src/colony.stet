@@ -19,6 +19,23 @@ pub fn review(nests: [Nest], pairs: [Neighbors], ranges: Ranges) -> Review {
   claim every at, nest in nests { result.findings[at].is_right_about(nest, ranges) }
   claim every swap in result.swaps { is_justified(swap, nests, pairs, ranges) }
 
+  // Every pair of neighbors is tried, and no swap that's found is dropped.
+  claim if nests.strictly_sorted((one, next) => one.number < next.number) {
+    every pair in pairs {
+      every first in nests {
+        every second in nests {
+          if first.number == pair.lower
+              and second.number == pair.higher
+              and swaps.suggest(first, second, ranges) returns some(swap) {
+            result.swaps.has(swap)
+          }
+        }
+      }
+    }
+  }
+
+  claim result.swaps.sorted((one, next) => one.before - one.after > next.before - next.after)
+
   found = parallel.map(nests, nest => findings.examine(nest, ranges))
   by_number = Map.of(nests, nest => (nest.number, nest))
   suggested = parallel.map(pairs, pair => swap_between(pair, by_number, ranges))
@@ -45,6 +62,10 @@ fn swap_between(pair: Neighbors, nests: Map<NestNumber, Nest>, ranges: Ranges) -
       and nests.get(pair.lower) is some(first)
       and nests.get(pair.higher) is some(second)
       and swap.helps(first, second, ranges)
+  }
+
+  claim if nests.get(pair.lower) is some(first) and nests.get(pair.higher) is some(second) {
+    result == swaps.suggest(first, second, ranges)
   }
 
   swaps.suggest(try nests.get(pair.lower), try nests.get(pair.higher), ranges)

@@ -8,6 +8,19 @@ pub data Neighbors { lower: NestNumber, higher: NestNumber } where lower < highe
 pub fn by_number(nests: [Nest]) -> List<Neighbors> {
   claim every pair in result { pair.higher == pair.lower + 1 }
 
+  // No pair is left out, and none is listed twice.
+  claim every lower in nests {
+    every higher in nests {
+      if higher.number == lower.number + 1 {
+        result.any(pair => pair.lower == lower.number and pair.higher == higher.number)
+      }
+    }
+  }
+
+  claim if nests.strictly_sorted((one, next) => one.number < next.number) {
+    result.strictly_sorted((one, next) => one.lower < next.lower)
+  }
+
   numbers = Set.of(nests.map(nest => nest.number))
   nests
     .filter(nest => nest.number > 0 and numbers.has(nest.number - 1))

@@ -7,14 +7,23 @@ import ./search
 // `before` and `after` are the two nests' combined contradictions, as noted and once swapped back.
 pub data Swap { first: NestNumber, second: NestNumber, days: List<Int>, before: Size, after: Size }
 
-// The swap is about these nests, and both of its counts are right.
+// The swap is about these nests, on days when both were visited, and both of its counts are right.
 pub spec fn Swap.helps(self, first: Nest, second: Nest, ranges: Ranges) -> Bool {
   opaque
   @first == first.number
     and @second == second.number
+    and @days.size > 0
+    and are_shared(@days, first.visits, second.visits)
     and @after < @before
     and is_fewest(@before, first.visits, second.visits, [], ranges)
     and is_fewest(@after, first.visits, second.visits, @days, ranges)
+}
+
+// Both nests were visited on each of these days, which are in order and have no repeats.
+pub spec fn are_shared(days: [Int], first: [Visit], second: [Visit]) -> Bool {
+  days.strictly_sorted((earlier, later) => earlier < later) and every day in days {
+    first.any(visit => visit.day == day) and second.any(visit => visit.day == day)
+  }
 }
 
 // With these days swapped, the two nests need `total` corrections, and can't do with fewer.
@@ -114,17 +123,21 @@ fn outside(visits: [Visit], days: [Int]) -> List<Visit> {
   visits.filter(visit => not days.has(visit.day))
 }
 
-// Proposing days. Nothing here has to be trusted, since `suggest` counts the contradictions itself.
+// Proposing days. No score here is trusted, since `suggest` counts the contradictions itself.
 
 // A marker can be misread once, or on every visit for a while. So this swaps whichever run of
 // visits helps most, for as long as one helps.
 fn Pair.propose_days(self, before: Size) -> List<Int> {
+  claim are_shared(result, @first, @second)
+
   candidates = @swappable_days()
   if candidates.is_empty() { return [] }
 
   everywhere = Stretch { first: 0, last: candidates.size - 1 }
   var days = List<Int>(), score = Score { contradictions: before, setbacks: 0 }
   while score.contradictions > 0 {
+    invariant are_shared(days, @first, @second)
+
     // With no setbacks and no days, this only gives way to a run with fewer contradictions.
     var best = Run { days: [], score: Score { ..score, setbacks: 0 } }
     @swapped(days).improve(edit best, candidates, everywhere, everywhere)
@@ -138,8 +151,13 @@ fn Pair.propose_days(self, before: Size) -> List<Int> {
 
 // The days on which both nests were visited, and their notes differ.
 fn Pair.swappable_days(self) -> List<Int> {
+  claim are_shared(result, @first, @second)
+
   var days = @first.map(visit => Int(visit.day)).sorted()
+  prove every day in days { @first.any(visit => visit.day == day) }
   days.dedup()
+  prove days.strictly_sorted((earlier, later) => earlier < later)
+  prove every day in days { @first.any(visit => visit.day == day) }
   days.filter(
     day => @second.any(visit => visit.day == day) and seen(@first, day) != seen(@second, day)
   )
@@ -194,8 +212,13 @@ fn Pair.improve(self, edit best: Run, candidates: [Int], starts: Stretch, ends: 
 
 // A run may pass over days that make no difference, and nobody should be sent to check those.
 fn Pair.without_needless_days(self, days: [Int], score: Score) -> List<Int> {
+  proved require are_shared(days, @first, @second)
+  claim are_shared(result, @first, @second)
+
   var needed: List<Int> = days, best = score
   for day in days {
+    invariant are_shared(needed, @first, @second)
+
     fewer = needed.filter(other => other != day)
     if @swapped(fewer).score_below(best.contradictions + 1) is some(without) and without <= best {
       needed = fewer
