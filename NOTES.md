@@ -30,6 +30,8 @@
   come back, or stay past the longest time.
 - A setback is an egg that never hatches or a chick that's lost. After corrections and setbacks, ties
   go to fewer eggs, and then to later dates.
+- An alternative needs as many corrections as the proposed history. So one that names two entries
+  also clears a second suspect, and the report doesn't say which.
 - The notes may start or stop at any point in a nest's season. What comes after the last entry that
   fits is worded as due.
 - A count above the clutch is suspect. A negative or missing count is refused, but for a blank in an

@@ -5,18 +5,56 @@ import ./ranges { Ranges }
 import ./search
 
 // An entry that doesn't fit the history. If the notes can't say which of several entries is wrong,
-// `rivals` has the ones that could be corrected instead, at no more corrections in all.
+// `rivals` has the ones that could be corrected instead, at no more corrections in all. So two
+// rivals clear this suspect and one more.
 pub data Suspect { visit: Visit, rivals: List<Visit> }
 
 pub data Finding { nest: Nest, history: History, suspects: List<Suspect> }
 
-// The history is the best one, and the suspects are exactly the entries that don't fit it.
+// The history is the best one, the suspects are exactly the entries that don't fit it, and each has
+// the right rivals.
 pub spec fn Finding.is_right_about(self, nest: Nest, ranges: Ranges) -> Bool {
   opaque
   @nest == nest
     and search.is_best(@history, nest.visits, ranges)
     and @suspects.map(suspect => suspect.visit)
       == nest.visits.filter(visit => not @history.fits(visit))
+    and every suspect in @suspects {
+      are_right_rivals(suspect.rivals, suspect.visit, nest.visits, @history, ranges)
+    }
+}
+
+// The rivals are the entries that some alternative doubts and the history trusts. There are none
+// only if the suspect has no alternative.
+pub spec fn are_right_rivals(
+  rivals: [Visit],
+  suspect: Visit,
+  visits: [Visit],
+  history: History,
+  ranges: Ranges,
+) -> Bool {
+  opaque
+  if rivals.size == 0 {
+    every other: History { not is_alternative(other, suspect, visits, history, ranges) }
+  } else {
+    any other: History {
+      is_alternative(other, suspect, visits, history, ranges)
+        and rivals == visits.filter(visit => history.fits(visit) and not other.fits(visit))
+    }
+  }
+}
+
+// `other` is possible, trusts the suspect, and needs no more corrections than `history`.
+pub spec fn is_alternative(
+  other: History,
+  suspect: Visit,
+  visits: [Visit],
+  history: History,
+  ranges: Ranges,
+) -> Bool {
+  other.is_possible(ranges)
+    and other.fits(suspect)
+    and other.corrections(visits) <= history.corrections(visits)
 }
 
 pub fn examine(nest: Nest, ranges: Ranges) -> Finding {
@@ -37,8 +75,32 @@ pub fn examine(nest: Nest, ranges: Ranges) -> Finding {
 }
 
 fn rivals(suspect: Visit, visits: [Visit], history: History, ranges: Ranges) -> List<Visit> {
+  proved require search.is_best(history, visits, ranges)
+  proved require visits.has(suspect) and not history.fits(suspect)
+  claim are_right_rivals(result, suspect, visits, history, ranges)
+
   // With the suspect counted twice, only a history that fits it can do as well as the best one did.
   limit = history.corrections(visits) + 1
-  other = search.best_below(visits + [suspect], ranges, limit) else return []
+  insisting = visits + [suspect]
+  prove every each: History {
+    each.corrections(insisting) == each.corrections(visits) + Int(not each.fits(suspect))
+  }
+
+  other = search.best_below(insisting, ranges, limit) else return []
+  prove other.corrections(visits) >= history.corrections(visits)
+  prove is_alternative(other, suspect, visits, history, ranges)
+  proof trades_one_misfit_for_another(history, other, suspect, visits)
   visits.filter(visit => history.fits(visit) and not other.fits(visit))
+}
+
+proof fn trades_one_misfit_for_another(
+  history: History,
+  other: History,
+  suspect: Visit,
+  visits: [Visit],
+) {
+  require visits.has(suspect) and other.fits(suspect) and not history.fits(suspect)
+  require other.corrections(visits) >= history.corrections(visits)
+
+  claim visits.any(visit => history.fits(visit) and not other.fits(visit))
 }

@@ -28,3 +28,52 @@ test "a suspect has rivals exactly when the model can trust it at no cost" (seed
     expect suspect.rivals.is_empty() == (model.fewest(insisting, ranges).0 > suspects.size)
   }
 }
+
+test "when two entries contradict two others, both of those are rivals" {
+  visits = [
+    clear(0, 1, 0),
+    clear(1, 1, 0),
+    clear(40, 0, 1),
+    clear(41, 0, 1),
+    clear(50, 1, 0),
+    clear(51, 1, 0),
+  ]
+  expect suspects_among(visits) == visits[4..].map(visit => Suspect { visit, rivals: visits[2..4] })
+}
+
+// Returns how many alternatives there were to check.
+fn check_alternatives(seed: u64) -> Int {
+  var rng = random.new(seed)
+  ranges = model.small_ranges(edit rng, 2)
+  visits = model.random_visits(edit rng, 2)
+  suspects = examine(Nest { number: 1, visits }, ranges).suspects
+  doubted = suspects.map(suspect => suspect.visit)
+  contested = suspects.filter(suspect => not suspect.rivals.is_empty())
+  for suspect in contested {
+    expect suspect.rivals
+      == visits.filter(visit => suspect.rivals.has(visit) and not doubted.has(visit))
+
+    // The rivals are struck out. This suspect and the entries that nobody doubts are repeated until
+    // the model can't afford to correct them, so it has only the other suspects to choose from.
+    corrected = visits.filter(visit => not suspect.rivals.has(visit)).flat_map(visit => {
+      is_trusted = visit == suspect.visit or not doubted.has(visit)
+      List.filled(if is_trusted { suspects.size } else { 1 }, visit)
+    })
+
+    expect model.fewest(corrected, ranges).0 + suspect.rivals.size == suspects.size
+  }
+
+  contested.size
+}
+
+test "by the model, correcting the rivals in place of a suspect costs no more" (seed: u64) {
+  set_time_limit(120s)
+  _ = check_alternatives(seed)
+}
+
+test "the model accepts the alternatives in many fixed cases" {
+  set_time_limit(120s)
+  var checked = 0
+  for seed in 0..300 { checked += check_alternatives(u64(seed)) }
+  expect checked > 100
+}
