@@ -1,6 +1,9 @@
 // Checks every nest, and every pair of neighbors.
+part proofs/colony
+
 import parallel
 import ./findings { Finding }
+import ./history { History }
 import ./neighbors { Neighbors }
 import ./notes { Nest, NestNumber }
 import ./ranges { Ranges }
@@ -36,6 +39,10 @@ pub fn review(nests: [Nest], pairs: [Neighbors], ranges: Ranges) -> Review {
 
   claim result.swaps.sorted((one, next) => one.before - one.after > next.before - next.after)
 
+  // Nothing is suspect exactly when every nest's notes could all be true, and then there's no swap.
+  claim result.has_suspects() == not nests.all(nest => findings.could_be_true(nest, ranges))
+  claim result.has_suspects() or result.swaps.is_empty()
+
   found = parallel.map(nests, nest => findings.examine(nest, ranges))
   by_number = Map.of(nests, nest => (nest.number, nest))
   suggested = parallel.map(pairs, pair => swap_between(pair, by_number, ranges))
@@ -45,6 +52,16 @@ pub fn review(nests: [Nest], pairs: [Neighbors], ranges: Ranges) -> Review {
         and swap.second == pairs[at].higher
         and is_justified(swap, nests, pairs, ranges)
     }
+  }
+
+  prove every at, nest in nests {
+    found[at].suspects.is_empty() == findings.could_be_true(nest, ranges)
+  }
+
+  prove every maybe in suggested {
+    if maybe is not none { not nests.all(nest => findings.could_be_true(nest, ranges)) }
+  } by {
+    if maybe is some(swap) { a_swap_needs_a_contradiction(swap, nests, pairs, ranges) }
   }
 
   Review {
@@ -75,7 +92,22 @@ pub fn Review.has_suspects(self) -> Bool {
   @findings.any(finding => not finding.suspects.is_empty())
 }
 
+pub spec fn Review.needs_another_look(self, finding: Finding) -> Bool {
+  finding.suspects.size > 0
+    or @swaps.any(swap => swap.first == finding.nest.number or swap.second == finding.nest.number)
+}
+
 pub fn Review.nests_to_revisit(self) -> List<Int> {
+  claim every finding in @findings {
+    if @needs_another_look(finding) { result.has(finding.nest.number) }
+  }
+
+  claim every number in result {
+    @findings.any(finding => finding.nest.number == number and @needs_another_look(finding))
+  }
+
+  claim result.size == @findings.count(finding => @needs_another_look(finding))
+
   in_swaps = Set.of(@swaps.flat_map(swap => [swap.first, swap.second]))
   @findings
     .filter(finding => not finding.suspects.is_empty() or in_swaps.has(finding.nest.number))

@@ -57,8 +57,16 @@ pub spec fn is_alternative(
     and other.corrections(visits) <= history.corrections(visits)
 }
 
+pub spec fn could_be_true(nest: Nest, ranges: Ranges) -> Bool {
+  opaque
+  any truth: History {
+    truth.is_possible(ranges) and nest.visits.all(visit => truth.fits(visit))
+  }
+}
+
 pub fn examine(nest: Nest, ranges: Ranges) -> Finding {
   claim result.is_right_about(nest, ranges)
+  claim result.suspects.is_empty() == could_be_true(nest, ranges)
 
   // Notes that could all be true are never called suspect.
   claim every truth: History {

@@ -48,6 +48,23 @@ fn bad_file(file: cli.File, problems: [Text]) -> Failure {
 }
 
 fn run(options: Options) -> Exit {
+  // All that was read is reviewed, and the report and the exit code are those of that review.
+  claim before colony.review(reviewed, _, used) {
+    last notes.parse returned nests
+      and reviewed == nests
+      and last ranges.parse returned given
+      and used == given
+  }
+
+  claim before report.write(reported) { last colony.review returned review and reported == review }
+  claim if succeeds {
+    last report.write returned text and io.printed() == text.bytes
+  }
+
+  claim if succeeds {
+    last colony.review returned review and result.code == if review.has_suspects() { 1 } else { 0 }
+  }
+
   team_ranges = ranges.parse(read_text(options.ranges)) catch ranges.BadRanges(e) {
     fail bad_file(options.ranges, [e.message])
   }

@@ -97,6 +97,10 @@ fn life(egg: Egg, today: Int) -> Text {
 
 // Notes from either end of the calendar can imply a day that's off it.
 fn date(day: Int) -> Text {
+  claim if time.DayNumber.of(day) is not none {
+    time.Date.parse(result) is some(printed) and printed.day_number() == day
+  }
+
   if time.DayNumber.of(day) is some(number) { return "{time.Date.from_day_number(number)}" }
   if day < 0 { "a day before the year 0" } else { "a day after the year 9999" }
 }
