@@ -52,15 +52,7 @@ fn check_alternatives(seed: u64) -> Int {
   for suspect in contested {
     expect suspect.rivals
       == visits.filter(visit => suspect.rivals.has(visit) and not doubted.has(visit))
-
-    // The rivals are struck out. This suspect and the entries that nobody doubts are repeated until
-    // the model can't afford to correct them, so it has only the other suspects to choose from.
-    corrected = visits.filter(visit => not suspect.rivals.has(visit)).flat_map(visit => {
-      is_trusted = visit == suspect.visit or not doubted.has(visit)
-      List.filled(if is_trusted { suspects.size } else { 1 }, visit)
-    })
-
-    expect model.fewest(corrected, ranges).0 + suspect.rivals.size == suspects.size
+    expect model.is_alternative(suspect.visit, suspect.rivals, doubted, visits, ranges)
   }
 
   contested.size

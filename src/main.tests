@@ -1,6 +1,10 @@
 // These tests run the real main on a simulated machine.
+import random
 import tasks
+import time
 import server/scenarios { CommandResult, run_command, start_command, write_file }
+import ./model
+import ./reader
 
 const team_ranges = "clutch 2\nlaying 2 to 4\nincubation 30 to 35\nleaving 50 to 60\n"
 const header = "nest,date,eggs,chicks,view\n"
@@ -126,6 +130,87 @@ test "both nests of a swap are revisited, and the biggest swap comes first" with
       "3 suspect entries, 2 possible swaps.\nLook again at nests 1, 2, 5 and 6."
     )
     expect report.contains("Possible swaps\n  Nests 5 and 6")
+  })
+}
+
+// Runs main on a random colony in the model's small world, and returns the report.
+fn check_random_colony(seed: u64) -> Text {
+  var rng = random.new(seed)
+  clutch = 1 + rng.below(2)
+  small = model.small_ranges(edit rng, clutch)
+  write_file("ranges", ranges_file(small))
+
+  // These numbers are in another order as text.
+  numbers: List<Int> = [8, 9, 10, 1200]
+  var rows = List<(Int, notes.Visit)>()
+  for number in numbers {
+    for visit in model.random_visits(edit rng, clutch) { rows.push((number, visit)) }
+  }
+
+  rng.shuffle(edit rows)
+  for at in 0..rows.size { rows[at].1.line = at + 2 }
+  nests = numbers
+    .map(number => notes.Nest {
+      number,
+      visits: rows.filter(row => row.0 == number).map(row => row.1),
+    })
+    .filter(nest => not nest.visits.is_empty())
+
+  has_list = rng.chance(0.3)
+  write_file("pairs", "nest,neighbor\n1200,8\n9,10\n")
+  pairs: List<(Int, Int)> = [if has_list { (8, 1200) } else { (8, 9) }, (9, 10)]
+
+  entries = rows.map(
+    ((number, visit)) => "{number},{date(visit.day)},{visit.eggs},{visit.chicks},{visit.view.name}"
+  )
+  result = check(entries, if has_list { "--neighbors pairs" } else { "" })
+  suspects = reader.check_report(result.stdout, nests, pairs, small)
+  expect result.exit_code == min(suspects, 1) and result.stderr.is_empty()
+  result.stdout
+}
+
+fn ranges_file(given: ranges.Ranges) -> Text {
+  """
+    clutch {given.clutch}
+    laying {given.laying.least} to {given.laying.most}
+    incubation {given.incubation.least} to {given.incubation.most}
+    leaving {given.leaving.least} to {given.leaving.most}
+    {given.first_egg.map(days => "first-egg {date(days.first)} to {date(days.last)}") else ""}
+    """
+}
+
+fn date(day: time.DayNumber) -> time.Date { time.Date.from_day_number(day) }
+
+test "all that a report says is true of the notes" (seed: u64) with scenarios {
+  set_time_limit(120s)
+  with_tool(() => { _ = check_random_colony(seed) })
+}
+
+test "many fixed reports are true, and have every kind of sentence between them" with scenarios {
+  set_time_limit(120s)
+  with_tool(() => {
+    var reports = ""
+    for seed in 0..150 { reports.add(check_random_colony(u64(seed))) }
+    for words in [
+      "nothing is suspect",
+      "Look again at nest ",
+      "Nests 8 and 9",
+      "Nests 8 and 1200",
+      "2 possible swaps",
+      "Noted at least",
+      "wrong on",
+      ") and ",
+      "no eggs",
+      "Egg 2",
+      "overdue",
+      ", lost by",
+      "chick lost by",
+      "due to hatch",
+      "due to leave",
+      "left by",
+    ] {
+      expect reports.count(words) > 0
+    }
   })
 }
 

@@ -40,7 +40,7 @@ pub fn random_visits(edit rng: random.Rng, clutch: Int) -> List<Visit> {
   visits
 }
 
-data Life { laid: Int, hatched: Int?, gone: Int, is_setback: Bool }
+pub data Life { laid: Int, hatched: Int?, gone: Int, is_setback: Bool }
 
 // Returns the fewest corrections, and then the fewest setbacks, of any history.
 pub fn fewest(visits: [Visit], ranges: Ranges) -> (Int, Int) {
@@ -104,13 +104,50 @@ fn lives_from(laid: Int, ranges: Ranges) -> List<Life> {
   lives
 }
 
-fn is_wrong(visit: Visit, lives: [Life]) -> Bool {
+// Returns the eggs and the chicks that are really there.
+pub fn contents(visit: Visit, lives: [Life]) -> (Int, Int) {
   var eggs = 0, chicks = 0
   for life in lives {
     if visit.day < life.laid or visit.day >= life.gone { continue }
     if life.hatched is some(day) and day <= visit.day { chicks += 1 } else { eggs += 1 }
   }
 
+  (eggs, chicks)
+}
+
+pub fn is_wrong(visit: Visit, lives: [Life]) -> Bool {
+  (eggs, chicks) = contents(visit, lives)
   if visit.eggs > eggs or visit.chicks > chicks { return true }
   visit.view == :clear and visit.eggs + visit.chicks < eggs + chicks
+}
+
+pub fn fewest_if_swapped(first: [Visit], second: [Visit], days: [Int], ranges: Ranges) -> Int {
+  var one = List<Visit>(), other = List<Visit>()
+  for visit in first {
+    if days.has(visit.day) { other.push(visit) } else { one.push(visit) }
+  }
+
+  for visit in second {
+    if days.has(visit.day) { one.push(visit) } else { other.push(visit) }
+  }
+
+  fewest(one, ranges).0 + fewest(other, ranges).0
+}
+
+// Whether correcting the rivals clears this suspect, at as many corrections in all.
+pub fn is_alternative(
+  suspect: Visit,
+  rivals: [Visit],
+  suspects: [Visit],
+  visits: [Visit],
+  ranges: Ranges,
+) -> Bool {
+  // The rivals are struck out. This suspect and the entries that nobody doubts are repeated until
+  // they cost too much to correct, which leaves only the other suspects to choose from.
+  corrected = visits.filter(visit => not rivals.has(visit)).flat_map(visit => {
+    is_trusted = visit == suspect or not suspects.has(visit)
+    List.filled(if is_trusted { suspects.size } else { 1 }, visit)
+  })
+
+  fewest(corrected, ranges).0 + rivals.size == suspects.size
 }

@@ -47,19 +47,6 @@ test "only a day on which both nests were visited can be swapped" {
   expect swap_of(eggs([1, 1, 2, 1, 1]), [clear(5, 2, 0), clear(7, 2, 0)]) is none
 }
 
-fn modeled(first: [Visit], second: [Visit], days: [Int], ranges: Ranges) -> Int {
-  var one = List<Visit>(), other = List<Visit>()
-  for visit in first {
-    if days.has(visit.day) { other.push(visit) } else { one.push(visit) }
-  }
-
-  for visit in second {
-    if days.has(visit.day) { one.push(visit) } else { other.push(visit) }
-  }
-
-  model.fewest(one, ranges).0 + model.fewest(other, ranges).0
-}
-
 test "by the model, a swap helps as much as it says, and no run would help more" {
   set_time_limit(120s)
   var suggested = 0
@@ -73,10 +60,10 @@ test "by the model, a swap helps as much as it says, and no run would help more"
       .filled_by(8, day => Int(day))
       .filter(day => first.any(visit => visit.day == day) and second.any(visit => visit.day == day))
 
-    var left = modeled(first, second, [], ranges)
+    var left = model.fewest_if_swapped(first, second, [], ranges)
     if swap_of(first, second, ranges) is some(swap) {
       expect swap.before == left and swap.after < left
-      expect swap.after == modeled(first, second, swap.days, ranges)
+      expect swap.after == model.fewest_if_swapped(first, second, swap.days, ranges)
       expect swap.days.all(day => shared.has(day))
       left = swap.after
       suggested += 1
@@ -84,7 +71,7 @@ test "by the model, a swap helps as much as it says, and no run would help more"
 
     for start in 0..shared.size {
       for end in start..shared.size {
-        expect modeled(first, second, shared[start..=end], ranges) >= left
+        expect model.fewest_if_swapped(first, second, shared[start..=end], ranges) >= left
       }
     }
   }
