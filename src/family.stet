@@ -203,6 +203,10 @@ pub fn Family.split(self, day: Day) -> (Family, Family)? {
     }
   }
 
+  claim if result is none {
+    every egg in @eggs { egg.split(day) is none }
+  }
+
   for i, egg in @eggs {
     (early, late) = egg.split(day) else continue
     return (@with_outline(i, early), @with_outline(i, late))

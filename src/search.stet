@@ -1,7 +1,7 @@
 // Finds a nest's most plausible history, by branch and bound over families of histories.
 part proofs/search
 
-import ./family { Family, counts_side_by_side, members_cost_no_less }
+import ./family { Family, counts_side_by_side, doubt_can_be_split, members_cost_no_less }
 import ./history { Egg, History }
 import ./notes { Visit }
 import ./ranges { Ranges }
@@ -51,6 +51,9 @@ pub fn best_history(visits: [Visit], ranges: Ranges) -> History {
     every egg in result.eggs { not egg.is_lost() }
   }
 
+  // No egg is made up for a nest that has no trusted entry. The report relies on there being one.
+  claim result.eggs.is_empty() or visits.any(visit => result.fits(visit))
+
   // Most nests need few corrections or none, and a low limit rules out the most.
   var limit: Size = 1
   loop {
@@ -61,6 +64,7 @@ pub fn best_history(visits: [Visit], ranges: Ranges) -> History {
         losses_wait_for_a_clear_view(history, at, visits, ranges)
       }
 
+      proof eggs_need_an_entry(history, visits, ranges)
       return history
     }
 
@@ -152,8 +156,12 @@ fn Best.try_family(edit self, take loose: Family, visits: [Visit], ranges: Range
     return
   }
 
-  (early, late) = family.split(in_doubt[in_doubt.size / 2].day)
-    else panic("histories that differ on a day have an event in doubt")
+  middle = in_doubt[in_doubt.size / 2]
+  halves = family.split(middle.day)
+
+  // So no notes can reach the panic.
+  prove halves is not none by { doubt_can_be_split(family, latest, middle, ranges) }
+  (early, late) = halves else panic("histories that differ on a day have an event in doubt")
   @try_family(late, visits, ranges)
   @try_family(early, visits, ranges)
 }

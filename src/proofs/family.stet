@@ -1,4 +1,4 @@
-// Why a family's sure corrections are a floor for each of its members.
+// Why a family's sure corrections are a floor for each of its members, and why doubt can be split.
 part of family
 
 pub proof fn members_cost_no_less(
@@ -56,6 +56,42 @@ proof fn may_fit_members(family: Family, history: History, visit: Visit, ranges:
     egg => egg.must_be_chick_on(day),
     egg => egg.is_chick_on(day),
   )
+}
+
+// If no event is in doubt on a visit's day, the whole family agrees with its latest history there.
+pub proof fn doubt_can_be_split(family: Family, latest: History, visit: Visit, ranges: Ranges) {
+  require latest.eggs == family.eggs.map(egg => egg.latest()) and latest.is_possible(ranges)
+  require family.may_fit(visit) and not latest.fits(visit)
+
+  claim any egg in family.eggs { egg.split(visit.day) is not none }
+
+  day = visit.day
+  if family.eggs.all(egg => egg.split(day) is none) {
+    counts_side_by_side(
+      family.eggs,
+      latest.eggs,
+      egg => egg.may_be_egg_on(day),
+      egg => egg.is_egg_on(day),
+    )
+    counts_side_by_side(
+      family.eggs,
+      latest.eggs,
+      egg => egg.may_be_chick_on(day),
+      egg => egg.is_chick_on(day),
+    )
+    counts_side_by_side(
+      latest.eggs,
+      family.eggs,
+      egg => egg.is_egg_on(day),
+      egg => egg.must_be_egg_on(day),
+    )
+    counts_side_by_side(
+      latest.eggs,
+      family.eggs,
+      egg => egg.is_chick_on(day),
+      egg => egg.must_be_chick_on(day),
+    )
+  }
 }
 
 pub proof fn counts_side_by_side<A: Exact, B: Exact>(

@@ -75,3 +75,14 @@ spec fn a_day_later(egg: Egg, ranges: Ranges) -> Egg {
   if egg.fate == :fails { return Egg { ..egg, opened: gone, gone } }
   Egg { ..egg, gone, fate: if gone - egg.opened < ranges.leaving.least { :dies } else { :fledges } }
 }
+
+// An empty nest would do better than a history with eggs that fits no entry.
+proof fn eggs_need_an_entry(history: History, visits: [Visit], ranges: Ranges) {
+  require is_best(history, visits, ranges)
+
+  claim history.eggs.is_empty() or visits.any(visit => history.fits(visit))
+
+  empty = History { eggs: [] }
+  prove empty.is_possible(ranges)
+  prove cost_of(history, visits) <= cost_of(empty, visits)
+}
