@@ -56,6 +56,14 @@ fn run(options: Options) -> Exit {
       and used == given
   }
 
+  claim before colony.review(reviewed, compared, _) {
+    if options.neighbors is none {
+      compared == neighbors.by_number(reviewed)
+    } else {
+      last neighbors.parse returned listed and compared == listed
+    }
+  }
+
   claim before report.write(reported) { last colony.review returned review and reported == review }
   claim if succeeds {
     last report.write returned text and io.printed() == text.bytes
