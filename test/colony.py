@@ -14,7 +14,14 @@ import time
 
 nest_count, interval, percent_miscounted, clutch = map(int, sys.argv[1:] or [1000, 3, 1, 2])
 days = range(0, 150, interval)
+first_visit = datetime.date(2026, 10, 20)
 rng = random.Random(1)
+
+
+def contents(lives, day):
+    eggs = sum(laid <= day < hatched for laid, hatched, _ in lives)
+    chicks = sum(hatched <= day < gone for _, hatched, gone in lives)
+    return eggs, chicks
 
 
 def true_notes():
@@ -32,8 +39,7 @@ def true_notes():
 
     notes = []
     for day in days:
-        eggs = sum(laid <= day < hatched for laid, hatched, _ in lives)
-        chicks = sum(hatched <= day < gone for _, hatched, gone in lives)
+        eggs, chicks = contents(lives, day)
         if rng.random() < 0.3:
             notes.append((rng.randint(0, eggs), rng.randint(0, chicks), "obscured"))
         else:
@@ -65,7 +71,7 @@ with open("ranges", "w") as file:
 with open("notes", "w") as file:
     file.write("nest,date,eggs,chicks,view\n")
     for at, day in enumerate(days):
-        date = datetime.date(2026, 10, 20) + datetime.timedelta(day)
+        date = first_visit + datetime.timedelta(day)
         for nest, notes in enumerate(noted):
             file.write("{},{},{},{},{}\n".format(nest, date, *notes[at]))
 
@@ -89,3 +95,43 @@ for nest in swapped:
         assert nest in suggested, nest
 found, others = len(suggested & swapped), len(suggested - swapped)
 print(f"{found} of {len(swapped)} planted swaps, and {others} others")
+
+
+def printed_life(story):
+    """Reads an egg's line of the report, and checks that it keeps to the ranges."""
+    events = {
+        words: (datetime.date.fromisoformat(date) - first_visit).days
+        for words, date in re.findall(r"(\w[\w ]*) by ([\d-]+)", story)
+    }
+    laid = events["laid"]
+    if "overdue" in story or "lost" in events:
+        gone = events.get("lost", days.stop)
+        assert laid < gone, story
+        return laid, gone, gone
+
+    hatched = events.get("hatched", events.get("due to hatch"))
+    gone = hatched + 90 if "due to hatch" in events else list(events.values())[-1]
+    assert 34 <= hatched - laid <= 37, story
+    assert gone - hatched in (range(1, 70) if "chick lost" in events else range(70, 91)), story
+    return laid, hatched, gone
+
+
+# The suspects are exactly the entries that the printed histories don't fit.
+histories = result.stdout.split("\nHistories\n")[1].split("  Nest ")[1:]
+assert len(histories) == nest_count
+misfits = []
+for nest, history in enumerate(histories):
+    heading, *stories = history.splitlines()
+    assert heading == (f"{nest}" if stories else f"{nest}: no eggs")
+    lives = [printed_life(story) for story in stories]
+    assert len(lives) <= clutch, nest
+    assert all(2 <= later[0] - life[0] <= 4 for life, later in zip(lives, lives[1:])), nest
+    for at, (eggs, chicks, view) in enumerate(noted[nest]):
+        there = contents(lives, days[at])
+        if eggs > there[0] or chicks > there[1] or view == "clear" and (eggs, chicks) != there:
+            date = first_visit + datetime.timedelta(days[at])
+            misfits.append(f"Nest {nest}, {date}, line {2 + at * nest_count + nest}")
+assert re.findall(r"Nest \d+, [\d-]+, line \d+", result.stdout) == misfits
+
+to_revisit = sorted({*suspects, *suggested, *(nest + 1 for nest in suggested)})
+assert list(map(int, re.findall(r"\d+", result.stdout.splitlines()[1]))) == to_revisit
