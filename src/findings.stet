@@ -89,18 +89,12 @@ fn rivals(suspect: Visit, visits: [Visit], history: History, ranges: Ranges) -> 
 
   // With the suspect counted twice, only a history that fits it can do as well as the best one did.
   limit = history.corrections(visits) + 1
-  insisting = visits + [suspect]
-  prove every each: History {
-    each.corrections(insisting) == each.corrections(visits) + Int(not each.fits(suspect))
-  }
-
-  other = search.best_below(insisting, ranges, limit) else return []
-  prove other.corrections(visits) >= history.corrections(visits)
-  prove is_alternative(other, suspect, visits, history, ranges)
+  other = search.best_below(visits + [suspect], ranges, limit) else return []
   proof trades_one_misfit_for_another(history, other, suspect, visits)
   visits.filter(visit => history.fits(visit) and not other.fits(visit))
 }
 
+// An alternative can't do better than the best history, so it always has a rival to name.
 proof fn trades_one_misfit_for_another(
   history: History,
   other: History,

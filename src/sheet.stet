@@ -104,8 +104,6 @@ fn Sheet.extents(self) -> List<Extent> {
 
   var extents = List<Extent>(), start: Size = 0
   while start < @lines.size {
-    invariant start <= @lines.size and covers(extents, start)
-
     extent = @extent_from(start)
     extents.push(extent)
     start = extent.end

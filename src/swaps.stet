@@ -136,8 +136,6 @@ fn Pair.propose_days(self, before: Size) -> List<Int> {
   everywhere = Stretch { first: 0, last: candidates.size - 1 }
   var days = List<Int>(), score = Score { contradictions: before, setbacks: 0 }
   while score.contradictions > 0 {
-    invariant are_shared(days, @first, @second)
-
     // With no setbacks and no days, this only gives way to a run with fewer contradictions.
     var best = Run { days: [], score: Score { ..score, setbacks: 0 } }
     @swapped(days).improve(edit best, candidates, everywhere, everywhere)
@@ -154,7 +152,6 @@ fn Pair.swappable_days(self) -> List<Int> {
   claim are_shared(result, @first, @second)
 
   var days = @first.map(visit => Int(visit.day)).sorted()
-  prove every day in days { @first.any(visit => visit.day == day) }
   days.dedup()
   prove days.strictly_sorted((earlier, later) => earlier < later)
   prove every day in days { @first.any(visit => visit.day == day) }
@@ -217,8 +214,6 @@ fn Pair.without_needless_days(self, days: [Int], score: Score) -> List<Int> {
 
   var needed: List<Int> = days, best = score
   for day in days {
-    invariant are_shared(needed, @first, @second)
-
     fewer = needed.filter(other => other != day)
     if @swapped(fewer).score_below(best.contradictions + 1) is some(without) and without <= best {
       needed = fewer

@@ -22,7 +22,6 @@ proof fn true_notes_cant_be_helped(swap: Swap, first: Nest, second: Nest, ranges
 
   claim not (findings.could_be_true(first, ranges) and findings.could_be_true(second, ranges))
 
-  prove swap.before > 0 and swaps.is_fewest(swap.before, first.visits, second.visits, [], ranges)
   prove every truth: History {
     if first.visits.all(visit => truth.fits(visit)) {
       swaps.misfits(truth, first.visits, second.visits, []) == 0

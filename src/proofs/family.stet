@@ -85,6 +85,8 @@ pub proof fn doubt_can_be_split(family: Family, latest: History, visit: Visit, r
       egg => egg.is_egg_on(day),
       egg => egg.must_be_egg_on(day),
     )
+
+    // The last of the four counts that `may_fit` compares.
     counts_side_by_side(
       latest.eggs,
       family.eggs,
