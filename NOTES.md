@@ -21,6 +21,8 @@
 5. A swap is suggested only between neighbors, and only if it reduces the two nests' combined
    contradictions.
 6. No entry is silently left out. Notes that can't be read are refused, with their line numbers.
+7. The report says what was found. The histories as printed keep to the ranges and misfit exactly
+   the listed suspects, and every swap that was found is listed.
 
 ## Other rules
 - Whatever happens on a day has happened by that day's visits, so two visits on one day saw the same

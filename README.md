@@ -40,7 +40,8 @@ report couldn't be written.
 ## What it reads
 **The notes** are one season's, in CSV, with a row for each visit to a nest, in any order. Other
 columns are ignored. If a sitting adult hid the contents, the view is `obscured`, and the counts are
-only minimums, which may be left blank.
+only minimums, which may be left blank. A ditto mark (`"`) is refused, even in a column of remarks,
+since in CSV it can hide the rows below it.
 
     nest,date,eggs,chicks,view
     11,2026-12-14,0,2,clear
@@ -74,12 +75,35 @@ For any entries and ranges, once they've been read:
   never suspect. The suspects are exactly the entries that don't fit.
 - An obscured view is only a minimum. Every loss is dated to a clear view that isn't suspect, so a
   nest that's only been seen obscured has no losses.
-- A suggested swap is between neighbors, both of its counts are right, and the second is lower.
+- A suspect has an alternative exactly when some history fits it, keeps to the ranges and needs no
+  more corrections. The entries named are just those that one such history newly doubts.
+- A suggested swap is between neighbors, on days when both were visited. Both of its counts are
+  right, and the second is lower.
+- Every pair of neighbors is tried, which without a list is every two nests with consecutive numbers.
+  No swap that's found is dropped, and those that clear up the most come first.
+- The nests to look at again are exactly those that have a suspect or are in a swap.
+- All the nests that were read are reviewed, and the report is written from that review. Once it's
+  printed, the verdict for the exit code is 0 exactly when every nest's notes could all be true. Then
+  there are no swaps either.
 
-These are only tested: reading the files, wording the report, naming the alternatives to a suspect,
-finding the swaps that help, and that the search ends without a panic. The tests compare histories,
-alternatives and swaps with a model that lists every history of a small world, and run a made-up
-colony of 1,000 nests.
+Three steps of reading are proved too. Each line of a CSV file belongs to exactly one row. Each row
+below the header that isn't skipped as blank gives an entry, or the file is refused. And each entry
+is filed once, under its own nest, in order of date.
+
+## What's only tested
+- **The report's words,** except that a date is spelled as the right day. Tests read random reports
+  back from their text, and check every date, count, line number and nest against a model that lists
+  every history of a small world. A script reads back the histories, suspects and nests to revisit of
+  a made-up colony of 1,000 nests.
+- **What "keeps to the ranges" and "fits" mean.** The proofs share those definitions with the code.
+  The model has its own.
+- **Finding the swaps that help.** In the model's world, no single run of days would help more than
+  what's suggested.
+- **The rest of reading:** the ranges, what a cell says, which rows are blank, that each bad line is
+  named, and whether a cell of several lines could be hiding a row. That last is a rule of thumb,
+  given in NOTES.md.
+- **That the program ends, and without a panic.** Arithmetic and indexes are checked as it runs,
+  wherever the compiler couldn't show them to be safe.
 
 ## Speed
 With a clutch of 2, 50 visits a nest and 1 entry in 100 miscounted, four cores check 400 nests in a
