@@ -27,6 +27,18 @@ test "two separate days are both found" {
     == [6, 18]
 }
 
+// Swapping all the days between them would leave as few contradictions and setbacks.
+test "the first and last days are named, and not the good ones between them" {
+  expect swap_of(eggs([1, 2, 2, 2, 2, 2, 2, 2, 1]), eggs([2, 1, 1, 1, 1, 1, 1, 1, 2]))?.days
+    == [0, 24]
+}
+
+test "a run at each end is named, and not the longer one between them" {
+  first = eggs([1, 1, 2, 2, 2, 2, 2, 2, 1, 1])
+  second = eggs([2, 2, 1, 1, 1, 1, 1, 1, 2, 2])
+  expect swap_of(first, second)?.days == [0, 3, 24, 27]
+}
+
 test "a day that makes no difference is left out" {
   var first = eggs([2, 2, 2, 1, 0, 1, 2, 2, 2]), second = eggs([1, 1, 1, 2, 0, 2, 1, 1, 1])
   first[4] = obscured(12, 1, 0)
