@@ -1,7 +1,7 @@
 // A slow, plain model of the spec, which lists every history of a small world. It calls none of the
 // program's code.
 import random
-import ./notes { Visit }
+import ./notes { View, Visit }
 import ./ranges { Ranges, Season, Span }
 
 const last_visit = 7
@@ -41,6 +41,27 @@ pub fn random_visits(edit rng: random.Rng, clutch: Int) -> List<Visit> {
 }
 
 pub data Life { laid: Int, hatched: Int?, gone: Int, is_setback: Bool }
+
+// What a careful worker would note at a nest with a full clutch, on most of the days.
+pub fn true_visits(edit rng: random.Rng, ranges: Ranges) -> List<Visit> {
+  var lives = List<Life>(), laid = ranges.first_egg.map(season => Int(season.first)) else rng.below(4)
+  for _ in 0..ranges.clutch {
+    choices = lives_from(laid, ranges)
+    lives.push(choices[rng.below(choices.size)])
+    laid += ranges.laying.least
+  }
+
+  var visits = List<Visit>()
+  for day in 0..=last_visit {
+    if rng.chance(0.05) { continue }
+    view = if rng.chance(0.15) { View.obscured } else { View.clear }
+    unseen = Visit { line: visits.size, day, eggs: 0, chicks: 0, view }
+    (eggs, chicks) = contents(unseen, lives)
+    visits.push(if view == :clear { Visit { ..unseen, eggs, chicks } } else { unseen })
+  }
+
+  visits
+}
 
 // Returns the fewest corrections, and then the fewest setbacks, of any history.
 pub fn fewest(visits: [Visit], ranges: Ranges) -> (Int, Int) {
@@ -121,7 +142,7 @@ pub fn is_wrong(visit: Visit, lives: [Life]) -> Bool {
   visit.view == :clear and visit.eggs + visit.chicks < eggs + chicks
 }
 
-pub fn fewest_if_swapped(first: [Visit], second: [Visit], days: [Int], ranges: Ranges) -> Int {
+pub fn swapped(first: [Visit], second: [Visit], days: [Int]) -> (List<Visit>, List<Visit>) {
   var one = List<Visit>(), other = List<Visit>()
   for visit in first {
     if days.has(visit.day) { other.push(visit) } else { one.push(visit) }
@@ -131,7 +152,18 @@ pub fn fewest_if_swapped(first: [Visit], second: [Visit], days: [Int], ranges: R
     if days.has(visit.day) { one.push(visit) } else { other.push(visit) }
   }
 
-  fewest(one, ranges).0 + fewest(other, ranges).0
+  (one, other)
+}
+
+// Returns the two nests' combined corrections and setbacks.
+pub fn cost_if_swapped(first: [Visit], second: [Visit], days: [Int], ranges: Ranges) -> (Int, Int) {
+  (one, other) = swapped(first, second, days)
+  (own, neighbors) = (fewest(one, ranges), fewest(other, ranges))
+  (own.0 + neighbors.0, own.1 + neighbors.1)
+}
+
+pub fn fewest_if_swapped(first: [Visit], second: [Visit], days: [Int], ranges: Ranges) -> Int {
+  cost_if_swapped(first, second, days, ranges).0
 }
 
 // Whether correcting the rivals clears this suspect, at as many corrections in all.

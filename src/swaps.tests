@@ -59,6 +59,12 @@ test "only a day on which both nests were visited can be swapped" {
   expect swap_of(eggs([1, 1, 2, 1, 1]), [clear(5, 2, 0), clear(7, 2, 0)]) is none
 }
 
+fn shared_days(first: [Visit], second: [Visit]) -> List<Int> {
+  List
+    .filled_by(8, day => Int(day))
+    .filter(day => first.any(visit => visit.day == day) and second.any(visit => visit.day == day))
+}
+
 test "by the model, a swap helps as much as it says, and no run would help more" {
   set_time_limit(120s)
   var suggested = 0
@@ -68,10 +74,7 @@ test "by the model, a swap helps as much as it says, and no run would help more"
     ranges = model.small_ranges(edit rng, clutch)
     first = model.random_visits(edit rng, clutch) + model.random_visits(edit rng, clutch)
     second = model.random_visits(edit rng, clutch) + model.random_visits(edit rng, clutch)
-    shared = List
-      .filled_by(8, day => Int(day))
-      .filter(day => first.any(visit => visit.day == day) and second.any(visit => visit.day == day))
-
+    shared = shared_days(first, second)
     var left = model.fewest_if_swapped(first, second, [], ranges)
     if swap_of(first, second, ranges) is some(swap) {
       expect swap.before == left and swap.after < left
@@ -89,4 +92,46 @@ test "by the model, a swap helps as much as it says, and no run would help more"
   }
 
   expect suggested > 50
+}
+
+// Mixes up two nests' true notes on random days. Returns how many days the suggested swap has.
+fn check_that_no_shorter_swap_would_do(seed: u64, clutch: Int) -> Int {
+  var rng = random.new(seed)
+  ranges = model.small_ranges(edit rng, clutch)
+  (one, other) = (model.true_visits(edit rng, ranges), model.true_visits(edit rng, ranges))
+  shared = shared_days(one, other)
+  (first, second) = model.swapped(one, other, shared.filter(_ => rng.chance(0.5)))
+  days = swap_of(first, second, ranges)?.days else return 0
+
+  all_the_others = shared.filter(day => not days.has(day))
+  all_but_one = days.map(spared => days.filter(day => day != spared))
+  one_or_two = shared.flat_map(start => {
+    shared.filter(end => end >= start).map(end => shared.filter(day => day == start or day == end))
+  })
+
+  cost = model.cost_if_swapped(first, second, days, ranges)
+  for rival in [all_the_others] + all_but_one + one_or_two {
+    if rival.size < days.size {
+      expect model.cost_if_swapped(first, second, rival, ranges) > cost
+    }
+  }
+
+  days.size
+}
+
+test "by the model, nobody is sent to check more days than would do" (seed: u64) {
+  set_time_limit(120s)
+  _ = check_that_no_shorter_swap_would_do(seed, 1)
+}
+
+test "no shorter swap would do in many fixed cases, some with long swaps" {
+  set_time_limit(120s)
+  var long = 0
+  for seed in 0..1500 {
+    if check_that_no_shorter_swap_would_do(u64(seed), if seed < 500 { 2 } else { 1 }) > 2 {
+      long += 1
+    }
+  }
+
+  expect long > 20
 }
