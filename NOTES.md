@@ -44,6 +44,8 @@
 - A swap exchanges all of the two nests' entries on some of the days that both were visited. It's
   built from runs of such days, the most helpful first, so other combinations may be missed. Ties go
   to fewer setbacks, and then to fewer days.
+- A swap is never suggested if a shorter one would do as well that has one or two days, the same
+  days but for one, or all the other days.
 - Each pair of neighbors gets at most one swap, judged on the notes as written, so a nest may be in
   two that compete. Suspects and histories are also those of the notes as written.
 - A listed neighbor that has no notes is ignored.

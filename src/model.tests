@@ -44,7 +44,8 @@ pub data Life { laid: Int, hatched: Int?, gone: Int, is_setback: Bool }
 
 // What a careful worker would note at a nest with a full clutch, on most of the days.
 pub fn true_visits(edit rng: random.Rng, ranges: Ranges) -> List<Visit> {
-  var lives = List<Life>(), laid = ranges.first_egg.map(season => Int(season.first)) else rng.below(4)
+  var lives = List<Life>()
+  var laid = ranges.first_egg.map(season => Int(season.first)) else rng.below(4)
   for _ in 0..ranges.clutch {
     choices = lives_from(laid, ranges)
     lives.push(choices[rng.below(choices.size)])

@@ -125,26 +125,29 @@ fn outside(visits: [Visit], days: [Int]) -> List<Visit> {
 
 // Proposing days. No score here is trusted, since `suggest` counts the contradictions itself.
 
+// Some days to swap, and the score with them swapped.
+data Choice { days: List<Int>, score: Score }
+
 // A marker can be misread once, or on every visit for a while. So this swaps whichever run of
-// visits helps most, for as long as one helps.
+// visits helps most, for as long as one helps, and then looks for a simpler way to do as well.
 fn Pair.propose_days(self, before: Size) -> List<Int> {
   claim are_shared(result, @first, @second)
 
   candidates = @swappable_days()
   if candidates.is_empty() { return [] }
 
-  everywhere = Stretch { first: 0, last: candidates.size - 1 }
   var days = List<Int>(), score = Score { contradictions: before, setbacks: 0 }
   while score.contradictions > 0 {
     // With no setbacks and no days, this only gives way to a run with fewer contradictions.
-    var best = Run { days: [], score: Score { ..score, setbacks: 0 } }
-    @swapped(days).improve(edit best, candidates, everywhere, everywhere)
-    if best.days.is_empty() { break }
-    days = candidates.filter(day => days.has(day) != best.days.has(day))
-    score = best.score
+    to_beat = Choice { days: [], score: Score { ..score, setbacks: 0 } }
+    run = @swapped(days).best_choice(:run, candidates, to_beat)
+    if run.days.is_empty() { break }
+    days = candidates.filter(day => days.has(day) != run.days.has(day))
+    score = run.score
   }
 
-  @without_needless_days(days, score)
+  simplest = @simplified(Choice { days, score }, candidates)
+  candidates.filter(day => simplest.days.has(day))
 }
 
 // The days on which both nests were visited, and their notes differ.
@@ -164,7 +167,51 @@ fn seen(visits: [Visit], day: Int) -> List<Visit> {
   visits.filter(visit => visit.day == day).map(visit => Visit { ..visit, line: 0 })
 }
 
-data Run { days: List<Int>, score: Score }
+// Simplifying
+
+// Swapping all the other days only exchanges the two nests' whole stories, so it tends to score the
+// same. The run that helps most may thus be the good visits between two mix-ups.
+fn Pair.simplified(self, found: Choice, candidates: [Int]) -> Choice {
+  needed = @without_needless_days(found)
+  if needed.days.size <= 1 { return needed }
+
+  others = candidates.filter(day => not needed.days.has(day))
+  if @swapped(others).score_below(needed.score.contradictions + 1) is some(score) {
+    mirror = @without_needless_days(Choice { days: others, score })
+    if mirror.beats(needed) { return @simplified(mirror, candidates) }
+  }
+
+  // This search is slower than the one for runs, so it's kept for the few swaps that it may
+  // shorten.
+  if needed.days.size > 2 { @best_choice(:two_days, candidates, needed) } else { needed }
+}
+
+fn Choice.beats(self, other: Choice) -> Bool {
+  (@score, @days.size) < (other.score, other.days.size)
+}
+
+// A run may pass over days that make no difference, and nobody should be sent to check those.
+fn Pair.without_needless_days(self, choice: Choice) -> Choice {
+  var best = choice
+  for day in choice.days {
+    // Up to a day when the two nests were alike, the days may only be needless all together.
+    for since in [day, choice.days[0]] {
+      fewer = best.days.filter(other => not (since <= other <= day))
+      score = @swapped(fewer).score_below(best.score.contradictions + 1) else continue
+      if score <= best.score { best = Choice { days: fewer, score } }
+    }
+  }
+
+  // A day may only have been needed because of a later one that's now gone.
+  if best.days.size < choice.days.size { @without_needless_days(best) } else { best }
+}
+
+// Searching
+
+// What's swapped, given a start and an end, which may be the same day.
+type Shape =
+  | run       // Those two, and all the candidates between them.
+  | two_days  // Just those two.
 
 // Positions among the candidate days. Both ends are included.
 data Stretch { first: Int, last: Int }
@@ -174,20 +221,48 @@ fn Stretch.halves(self) -> [Stretch; 2] {
   [Stretch { first: @first, last: middle }, Stretch { first: middle + 1, last: @last }]
 }
 
-// Replaces `best` with any run that starts in `starts` and ends in `ends`, and either scores
-// better, or as well in fewer days.
-fn Pair.improve(self, edit best: Run, candidates: [Int], starts: Stretch, ends: Stretch) {
-  if starts.first > ends.last { return }
+fn Stretch.has(self, at: Int) -> Bool { @first <= at <= @last }
+fn Stretch.is_just(self, at: Int) -> Bool { @first == at == @last }
 
-  // Leaving out entries can't worsen a score. So without the days that only some of these runs
-  // have, one score is a floor for them all.
-  in_all = if starts.last <= ends.first {
-    candidates[starts.last..=ends.first]
-  } else {
-    candidates[..0]
+// Of the choices that start in `starts` and end in `ends`, returns the days that all of them have,
+// and the days that only some have.
+fn Shape.days(self, candidates: [Int], starts: Stretch, ends: Stretch) -> (List<Int>, List<Int>) {
+  var in_all = List<Int>(), in_some = List<Int>()
+  for at in starts.first..=ends.last {
+    (is_in_all, is_in_any) = match self {
+      :run => (starts.last <= at <= ends.first, true)
+      :two_days => (starts.is_just(at) or ends.is_just(at), starts.has(at) or ends.has(at))
+    }
+
+    if is_in_all { in_all.push(candidates[at]) } else if is_in_any { in_some.push(candidates[at]) }
   }
 
-  in_some = candidates[starts.first..=ends.last].filter(day => not in_all.has(day))
+  (in_all, in_some)
+}
+
+// Returns the best choice of this shape, or `to_beat` if none beats that.
+fn Pair.best_choice(self, shape: Shape, candidates: [Int], to_beat: Choice) -> Choice {
+  everywhere = Stretch { first: 0, last: candidates.size - 1 }
+  var best = to_beat
+  @improve(edit best, shape, candidates, everywhere, everywhere)
+  best
+}
+
+// Replaces `best` with any choice that starts in `starts` and ends in `ends`, and either scores
+// better, or as well in fewer days.
+fn Pair.improve(
+  self,
+  edit best: Choice,
+  shape: Shape,
+  candidates: [Int],
+  starts: Stretch,
+  ends: Stretch,
+) {
+  if starts.first > ends.last { return }
+
+  // Leaving out entries can't worsen a score. So without the days that only some of these choices
+  // have, one score is a floor for them all.
+  (in_all, in_some) = shape.days(candidates, starts, ends)
   certain = Pair {
     first: outside(@first, in_some),
     second: outside(@second, in_some),
@@ -199,27 +274,10 @@ fn Pair.improve(self, edit best: Run, candidates: [Int], starts: Stretch, ends: 
   if (floor, max(in_all.size, 1)) >= (best.score, best.days.size) { return }
 
   if in_some.is_empty() {
-    best = Run { days: in_all, score: floor }
+    best = Choice { days: in_all, score: floor }
   } else if starts.last - starts.first >= ends.last - ends.first {
-    for half in starts.halves() { @improve(edit best, candidates, half, ends) }
+    for half in starts.halves() { @improve(edit best, shape, candidates, half, ends) }
   } else {
-    for half in ends.halves() { @improve(edit best, candidates, starts, half) }
+    for half in ends.halves() { @improve(edit best, shape, candidates, starts, half) }
   }
-}
-
-// A run may pass over days that make no difference, and nobody should be sent to check those.
-fn Pair.without_needless_days(self, days: [Int], score: Score) -> List<Int> {
-  proved require are_shared(days, @first, @second)
-  claim are_shared(result, @first, @second)
-
-  var needed: List<Int> = days, best = score
-  for day in days {
-    fewer = needed.filter(other => other != day)
-    if @swapped(fewer).score_below(best.contradictions + 1) is some(without) and without <= best {
-      needed = fewer
-      best = without
-    }
-  }
-
-  needed
 }

@@ -39,6 +39,12 @@ test "a run at each end is named, and not the longer one between them" {
   expect swap_of(first, second)?.days == [0, 3, 24, 27]
 }
 
+test "the good days before the two nests were alike are left out too" {
+  first = eggs([1, 2, 2, 1, 0, 1, 1, 1, 1, 0, 0])
+  second = eggs([1, 1, 1, 1, 1, 0, 0, 0, 0, 1, 1])
+  expect swap_of(first, second)?.days == [12, 27, 30]
+}
+
 test "a day that makes no difference is left out" {
   var first = eggs([2, 2, 2, 1, 0, 1, 2, 2, 2]), second = eggs([1, 1, 1, 2, 0, 2, 1, 1, 1])
   first[4] = obscured(12, 1, 0)
