@@ -38,6 +38,16 @@ test "a ditto mark hides nothing in the first column, in the header or before a 
   expect outcome("{header}1,0,\"\r2,0,\"\n") == ([], [open_quote(2)])
 }
 
+test "two ditto marks don't swallow a short row that has no number" {
+  expect outcome("{header}1,0,\"\nA2,\"\n") == ([], [open_quote(2), open_quote(3)])
+}
+
+test "a ditto mark that ends a line doesn't hide one that starts the next" {
+  expect outcome("who,nest,eggs,remarks\nAnn,1,0,\"\n\",2,0,wet\n")
+    == ([], [open_quote(2), open_quote(3)])
+  expect outcome("{header}1,0,\n\"\n\"\n") == ([2], [open_quote(3), open_quote(4)])
+}
+
 test "a remark may have several lines" {
   remark = each("wet, windy\n\nskua \"\"Bob\"\" nearby", "band\r\n4471\r\n", "\n\n")
   expect outcome("{header}1,0,\"{remark}\"\n2,0,\n") == ([2, 5], [])
