@@ -127,3 +127,36 @@ test "in a longer file of any dialect, each row is read or reported" (
     check_every_row_counts(rows, remarks_first, separator, ending)
   }
 }
+
+// Every way to put up to two ditto marks in a row, which may be cut short or have a lettered nest.
+fn rows_with_ditto_marks() -> List<Text> {
+  var rows = Set<Text>()
+  for row in [
+    "Ann,7,2026-11-01,1,0,clear,wet", "Ann,A7,2026-11-01,,,obscured,", "Ann,A7,2026-11-01",
+  ] {
+    cells = row.split(',').list()
+    for first in 0..cells.size {
+      for second in first..cells.size {
+        var typed = cells.map(cell => "{cell}")
+        typed[first] = `"`
+        typed[second] = `"`
+        rows.add(typed.join(","))
+      }
+    }
+  }
+
+  rows.keys()
+}
+
+test "wherever ditto marks are, just their lines are reported" {
+  set_time_limit(120s)
+  between = each("", "\n", "Bo,8,2026-11-01,1,0,clear,\n")
+  rows = rows_with_ditto_marks()
+  for first in rows {
+    for second in rows {
+      text = "who,{header.trim()},remarks\n{first}\n{between}{second}\n"
+      expect problems_in(text).map(problem => line_named_in(problem))
+        == [2, 3 + between.count("\n")]
+    }
+  }
+}
