@@ -39,8 +39,9 @@
 - A count above the clutch is suspect. A negative or missing count is refused, but for a blank in an
   obscured view. One unreadable line means no report.
 - Every bad line is reported, unless the header itself is bad. Blank rows of any length are skipped.
-- A quoted cell may have several lines, unless it could be hiding a row. That's so if it has as many
-  separators as the file has required columns, or a separator and a number that stands alone.
+- A quoted cell may have several lines, if its row has the header's size and it couldn't be hiding
+  another. It could if it has as many separators as the file has required columns. So could one with
+  any separator, if it has a number that stands alone or both of its quotes do, as ditto marks would.
 - A swap exchanges all of the two nests' entries on some of the days that both were visited. It's
   built from runs of such days, the most helpful first, so other combinations may be missed. Ties go
   to fewer setbacks, and then to fewer days.

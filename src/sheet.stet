@@ -102,9 +102,10 @@ spec fn covers(rows: [Extent], count: Int) -> Bool {
 fn Sheet.extents(self) -> List<Extent> {
   claim covers(result, @lines.size)
 
-  var extents = List<Extent>(), start: Size = 0
+  var extents = List<Extent>(), start: Size = 0, header_size: Size? = none
   while start < @lines.size {
-    extent = @extent_from(start)
+    extent = @extent_from(start, header_size)
+    if header_size is none and not @is_blank(extent) { header_size = @cell_count(extent) }
     extents.push(extent)
     start = extent.end
   }
@@ -113,14 +114,21 @@ fn Sheet.extents(self) -> List<Extent> {
 }
 
 // A quote that's left open takes in the lines as far as the one that closes it, but only if they
-// make a sound row. Otherwise it spoils just its own line, and the next ones are still read.
-fn Sheet.extent_from(self, start: Size) -> Extent {
+// make a sound row of the header's size. Otherwise it spoils just its own line, and the next ones
+// are still read.
+fn Sheet.extent_from(self, start: Size, header_size: Size?) -> Extent {
   alone = Extent { start, end: start + 1 }
   if not has_odd_quote(@lines[start]) { return alone }
   between = @lines[alone.end..].find_where(line => has_odd_quote(line)) else return alone
   joined = Extent { start, end: alone.end + between + 1 }
-  _ = @cells(joined) catch _ { return alone }
-  joined
+  size = @cell_count(joined) else return alone
+  if header_size is none or size == header_size { joined } else { alone }
+}
+
+// Returns none if the row is malformed.
+fn Sheet.cell_count(self, row: Extent) -> Size? {
+  cells = @cells(row) catch _ { return none }
+  cells.size
 }
 
 fn has_odd_quote(line: Str) -> Bool { line.bytes.count(byte => byte == '"') % 2 == 1 }
@@ -149,11 +157,21 @@ fn Sheet.cells(self, extent: Extent) -> List<Text> {
 fn Sheet.may_hide_a_row(self, cell: Str) -> Bool {
   if not cell.has('\n') and not cell.has('\r') { return false }
   pieces = cell.split(@separator).list()
-  pieces.size > @columns.size or pieces.size > 1 and pieces.any(piece => has_bare_number(piece))
+  pieces.size > 1
+    and (pieces.size > @columns.size
+      or pieces.any(piece => has_bare_number(piece))
+      or is_between_ditto_marks(pieces))
 }
 
 const line_breaks = ascii_set("\r\n")
 
 fn has_bare_number(text: Str) -> Bool {
   text.split_in(line_breaks).any(line => line.trim().to_int() is not none)
+}
+
+// Whether each of the quotes around these pieces has nothing beside it but a separator or the end
+// of a line.
+fn is_between_ditto_marks(pieces: [Str]) -> Bool {
+  blanks = pieces.flat_map(piece => piece.split_in(line_breaks).map(part => part.is_blank()))
+  blanks.first() == true and blanks.last() == true
 }
