@@ -69,3 +69,7 @@ test "a column can't be named twice, though several may have no name" {
     == ([], ["two columns have the same name, on line 2"])
   expect outcome("nest,,eggs,\n1,,0,\n") == ([2], [])
 }
+
+test "columns that are ignored may share a name" {
+  expect outcome("nest,band,eggs,Band\n1,4471,0,4472\n") == ([2], [])
+}
