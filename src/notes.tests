@@ -160,3 +160,27 @@ test "wherever ditto marks are, just their lines are reported" {
     }
   }
 }
+
+const other_names: List<Text> = ["", "band", " Band", "eggs lost", `"wind, sky"`]
+
+const other_cells: List<Text> = [
+  "",
+  "4471",
+  "clear",
+  "2026-11-02",
+  "wet; cold",
+  `"5"" of snow, wet"`,
+]
+
+test "other columns change nothing, wherever they are" (extras: List<(u8, u8, u8)>) {
+  entry = "7,2026-11-01,2,1,obscured"
+  var names = header.trim().split(',').map(name => "{name}")
+  var cells = entry.split(',').map(cell => "{cell}")
+  for (place, name, cell) in extras {
+    at = Int(place) % (names.size + 1)
+    names.insert(at, other_names[Int(name) % other_names.size])
+    cells.insert(at, other_cells[Int(cell) % other_cells.size])
+  }
+
+  expect parse("{names.join(",")}\n{cells.join(",")}\n") == parse(header + entry)
+}
