@@ -66,8 +66,7 @@ fn Sheet.convert_rows<T: Owned>(
 fn Sheet.names(self, header: Extent) -> List<Text> {
   cells = @cells(header) catch e { fail Unreadable { problems: [e.message(header.line())] } }
   names = cells.map(name => name.trim().lower_ascii())
-  given = names.filter(name => not name.is_empty())
-  if Set.of(given).size < given.size {
+  if @columns.any(column => names.count(name => name == column) > 1) {
     fail Unreadable { problems: [BadRow.malformed(:duplicate_column).message(header.line())] }
   }
 

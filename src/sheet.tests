@@ -64,7 +64,7 @@ test "blank rows of any length are skipped, and still count as lines" {
   expect outcome("\n,,\n{header} \n,\n1,0,\n,,,,\n") == ([6], [])
 }
 
-test "a column can't be named twice, though several may have no name" {
+test "a column that's read can't be named twice, though several may have no name" {
   expect outcome("\nnest,eggs, Eggs\n1,0,2\n")
     == ([], ["two columns have the same name, on line 2"])
   expect outcome("nest,,eggs,\n1,,0,\n") == ([2], [])
