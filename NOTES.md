@@ -1,10 +1,24 @@
 # Notes
 
 ## Open questions about the spec
+- **Should a mistyped year be caught?** It's only suspect if its counts don't fit. Two eggs noted on
+  2025-11-01 and 2026-11-04 are "overdue" and not suspect, and an obscured view dated 2062 turns
+  "due to leave" into "left". Catching these needs the season's dates, or a longest stay for an egg.
+- **Is a row that's there twice one entry or two?** Two, since two workers may have seen the same.
+  So a miscount that was pasted twice can outvote a right entry, which is then the suspect.
+- **Can visits on different days be swapped?** They aren't, so neighbors that are never visited on
+  the same day never get a swap.
+- **Should a listed neighbor that has no notes get a warning?** It's ignored, since the list may be
+  for the whole colony. So a mistyped number there silently leaves a pair untried.
+- **Should an alternative say what else it clears?** It needs as many corrections as the proposed
+  history, so one that names two entries also clears a second suspect. The report doesn't say which.
+- **May a remark have several lines?** It may, by the rule of thumb below, which errs both ways. It
+  refuses "bands 12, 13" above a second line. And a stray quote can still hide a row that's too
+  short and has no number. Refusing every such remark would close that gap.
 - **What is the range for laying?** It could be the days between one egg and the next, or the dates
   on which laying starts. The first is required (`laying`), and the second optional (`first-egg`).
 - **Can a nest have a second clutch?** The spec gives no range for one, so a nest has one clutch in
-  a file of notes, and a replacement clutch shows up as suspect entries.
+  a file of notes. A replacement clutch shows up as suspect entries, and often as a swap too.
 - **Which nests are neighbors?** Those with consecutive numbers, unless the team lists the pairs.
 - **What is one correction?** One entry, whether one of its counts is wrong or both, and by however
   much. A nest's contradictions are the corrections that its best history needs.
@@ -14,8 +28,8 @@
 ## Rules that must always hold
 1. Every chick comes from exactly one earlier egg, and every proposed history keeps to the team's
    ranges.
-2. No possible history needs fewer corrections than the proposed one, so nobody is sent back to a
-   nest whose notes could all be true.
+2. No possible history needs fewer corrections than the proposed one. So a nest whose notes could all
+   be true has no suspects, and is only to be looked at again if it's in a swap.
 3. An entry is called suspect exactly when it doesn't fit the proposed history.
 4. An obscured view sets only a minimum count, and never proves a loss.
 5. A swap is suggested only between neighbors, and only if it reduces the two nests' combined
@@ -32,21 +46,19 @@
   come back, or stay past the longest time.
 - A setback is an egg that never hatches or a chick that's lost. After corrections and setbacks, ties
   go to fewer eggs, and then to later dates.
-- An alternative needs as many corrections as the proposed history. So one that names two entries
-  also clears a second suspect, and the report doesn't say which.
 - The notes may start or stop at any point in a nest's season. What comes after the last entry that
   fits is worded as due.
 - A count above the clutch is suspect. A negative or missing count is refused, but for a blank in an
   obscured view. One unreadable line means no report.
 - Every bad line is reported, unless the header itself is bad. Blank rows of any length are skipped.
+- A column that's read can't be named twice. Others can.
 - A quoted cell may have several lines, if its row has the header's size and it couldn't be hiding
   another. It could if it has as many separators as the file has required columns. So could one with
   any separator, if it has a number that stands alone or both of its quotes do, as ditto marks would.
 - A swap exchanges all of the two nests' entries on some of the days that both were visited. It's
   built from runs of such days, the most helpful first, so other combinations may be missed. Ties go
   to fewer setbacks, and then to fewer days.
-- A swap is never suggested if a shorter one would do as well that has one or two days, the same
-  days but for one, or all the other days.
+- A swap gives way to a shorter one that does as well, if that has just one or two days, the same
+  days but for one, or all the other days. Other shorter ones may be missed.
 - Each pair of neighbors gets at most one swap, judged on the notes as written, so a nest may be in
   two that compete. Suspects and histories are also those of the notes as written.
-- A listed neighbor that has no notes is ignored.

@@ -40,8 +40,8 @@ report couldn't be written.
 ## What it reads
 **The notes** are one season's, in CSV, with a row for each visit to a nest, in any order. Other
 columns are ignored. If a sitting adult hid the contents, the view is `obscured`, and the counts are
-only minimums, which may be left blank. A ditto mark (`"`) is refused, even in a column of remarks,
-since in CSV it can hide the rows below it.
+only minimums, which may be left blank. A bare ditto mark (`"`) is refused, even in a column of
+remarks, since in CSV it can hide the rows below it.
 
     nest,date,eggs,chicks,view
     11,2026-12-14,0,2,clear
@@ -67,6 +67,7 @@ CSV with the columns `nest` and `neighbor`, and a row for each pair.
   notes are wrong on…", with one alternative.
 - Swaps that clear up the most come first. One that removes a single contradiction is often just a
   miscount that happens to fit next door.
+- Dates are taken as written, so a mistyped year is only suspect if that entry's counts don't fit.
 
 ## What's proved
 For any entries and ranges, once they've been read:
@@ -97,8 +98,9 @@ is filed once, under its own nest, in order of date.
   a made-up colony of 1,000 nests.
 - **What "keeps to the ranges" and "fits" mean.** The proofs share those definitions with the code.
   The model has its own.
-- **Finding the swaps that help.** In the model's world, no single run of days would help more than
-  what's suggested.
+- **Finding the swaps that help, and which days they name.** In the model's world, no single run of
+  days would help more than what's suggested, and the shorter swaps that NOTES.md lists would all do
+  worse. Two mix-ups that only help when both are undone can be missed.
 - **The rest of reading:** the ranges, what a cell says, which rows are blank, that each bad line is
   named, and whether a cell of several lines could be hiding a row. That last is a rule of thumb,
   given in NOTES.md.
