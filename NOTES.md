@@ -1,29 +1,9 @@
 # Notes
 
 ## Open questions about the spec
-- **Should a mistyped year be caught?** It's only suspect if its counts don't fit. Two eggs noted on
-  2025-11-01 and 2026-11-04 are "overdue" and not suspect, and an obscured view dated 2062 turns
-  "due to leave" into "left". Catching these needs the season's dates, or a longest stay for an egg.
-- **Is a row that's there twice one entry or two?** Two, since two workers may have seen the same.
-  So a miscount that was pasted twice can outvote a right entry, which is then the suspect.
-- **Can visits on different days be swapped?** They aren't, so neighbors that are never visited on
-  the same day never get a swap.
-- **Should a listed neighbor that has no notes get a warning?** It's ignored, since the list may be
-  for the whole colony. So a mistyped number there silently leaves a pair untried.
-- **Should an alternative say what else it clears?** It needs as many corrections as the proposed
-  history, so one that names two entries also clears a second suspect. The report doesn't say which.
 - **May a remark have several lines?** It may, by the rule of thumb below, which errs both ways. It
   refuses "bands 12, 13" above a second line. And a stray quote can still hide a row that's too
   short and has no number. Refusing every such remark would close that gap.
-- **What is the range for laying?** It could be the days between one egg and the next, or the dates
-  on which laying starts. The first is required (`laying`), and the second optional (`first-egg`).
-- **Can a nest have a second clutch?** The spec gives no range for one, so a nest has one clutch in
-  a file of notes. A replacement clutch shows up as suspect entries, and often as a swap too.
-- **Which nests are neighbors?** Those with consecutive numbers, unless the team lists the pairs.
-- **What is one correction?** One entry, whether one of its counts is wrong or both, and by however
-  much. A nest's contradictions are the corrections that its best history needs.
-- **What does a ditto mark mean?** In CSV a lone `"` opens a quoted cell, so its line is refused,
-  even if the mark is in a column that's ignored.
 
 ## Rules that must always hold
 1. Every chick comes from exactly one earlier egg, and every proposed history keeps to the team's
@@ -37,8 +17,12 @@
 6. No entry is silently left out. Notes that can't be read are refused, with their line numbers.
 7. The report says what was found. The histories as printed keep to the ranges and misfit exactly
    the listed suspects, and every swap that was found is listed.
+8. When a season is given, no report rests on an entry outside it.
+9. Neither a warning nor a season that includes every entry changes the report or the exit code.
 
 ## Other rules
+- One correction is one entry, whether one of its counts is wrong or both, and by however much. A
+  nest's contradictions are the corrections that its best history needs.
 - Whatever happens on a day has happened by that day's visits, so two visits on one day saw the same
   nest. Every range is at least one day.
 - An egg may be lost at any time, or stay unhatched for good. It's never suspect for being overdue.
@@ -51,6 +35,9 @@
 - A count above the clutch is suspect. A negative or missing count is refused, but for a blank in an
   obscured view. One unreadable line means no report.
 - Every bad line is reported, unless the header itself is bad. Blank rows of any length are skipped.
+- A line that's dated outside the season is refused for that, whatever else its cells say.
+- Rows are compared as they were typed, but for quotes and spaces around a cell. So `01` doesn't
+  repeat `1`, nor `Clear` `clear`. A pair of neighbors that's listed twice gets no warning.
 - A column that's read can't be named twice. Others can.
 - A quoted cell may have several lines, if its row has the header's size and it couldn't be hiding
   another. It could if it has as many separators as the file has required columns. So could one with

@@ -62,11 +62,15 @@ CSV with the columns `nest` and `neighbor`, and a row for each pair.
 ## Reading the report
 - A history has the fewest suspect entries that any could. Eggs and chicks may be lost, which isn't
   suspect in itself, but of two histories that fit equally well, the one with fewer setbacks wins.
+- A nest has one clutch. A replacement clutch shows up as suspect entries, and often as a swap too.
 - Its dates are the latest that suit it, and so are worded "by".
 - When the notes can't say which entry is wrong, a suspect has a line "Or this is right, and the
-  notes are wrong on…", with one alternative.
+  notes are wrong on…", with one alternative. It needs as many corrections as the proposed history,
+  so one that names several entries also clears other suspects.
 - Swaps that clear up the most come first. One that removes a single contradiction is often just a
   miscount that happens to fit next door.
+- Only visits on the same day are swapped, so neighbors that are never visited on the same day never
+  get a swap. Rarely, a swap is missed, or names more days than it needs to.
 - Dates are taken as written, so a mistyped year is only suspect if that entry's counts don't fit.
 
 ## What's proved
