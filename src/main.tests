@@ -267,6 +267,21 @@ test "ditto marks can't make a suspect entry vanish" with scenarios {
   })
 }
 
+test "a stray quote can't make a row vanish" with scenarios {
+  with_tool(() => {
+    last_line = each(`A2,2026-11-04,dry"`, `windy"`)
+    write_file("notes", "{header.trim()},remark\n1,2026-11-01,2,0,clear,\"wet\n{last_line}\n")
+    result = run_command("notes --ranges ranges")
+    expect result.exit_code == 2 and result.stdout.is_empty()
+    expect result.stderr.contains("line 2") and result.stderr.contains("line 3")
+
+    write_file("pairs", "nest,neighbor,remark\n1,2,\"near\n3,four\"\n")
+    listed = check([], "--neighbors pairs")
+    expect listed.exit_code == 2 and listed.stdout.is_empty()
+    expect listed.stderr.contains("line 2") and listed.stderr.contains("line 3")
+  })
+}
+
 test "a clutch that's large for a penguin is checked, after a warning" with scenarios {
   with_tool(() => {
     write_file("ranges", team_ranges.replace("clutch 2", "clutch 5"))
