@@ -29,8 +29,20 @@ pub fn read_rows<T: Owned>(
   columns: [Str],
   convert: fn(Row) -> T fails BadCell,
 ) -> List<T> {
+  spec separator = csv.guess_separator(text)
+
+  // Every line that isn't blank, but for the header, gives a value. Or else the file is refused.
+  claim if succeeds {
+    result.size == text.lines().count(line => not is_blank(line, separator)) - 1
+  }
+
   sheet = Sheet { lines: text.lines(), separator: csv.guess_separator(text), columns }
   sheet.convert_rows(sheet.filled_rows(), convert)
+}
+
+fn is_blank(line: Str, separator: csv.Separator) -> Bool {
+  rows = csv.rows(line, separator) catch _ { return false }
+  rows.all(cells => cells.all(cell => cell.is_blank()))
 }
 
 // The first of the rows is the header.

@@ -54,6 +54,46 @@ test "a remark may have several lines" {
   expect outcome("nest,remarks,eggs\n1,\"{remark}\",0\n2,,0\n") == ([2, 5], [])
 }
 
+// The ways in which a cell gets typed.
+table Cell | typed: Str {
+  empty    | ""
+  word     | "wet"
+  quoted   | `"5"" deep, wet"`
+  ditto    | `"`
+  opens    | `"wet`
+  closes   | `dry"`
+}
+
+// Each line is read or refused just as it would be if the others were empty.
+fn check_lines_stand_alone(rows: [List<Cell>]) {
+  lines = rows.map(cells => cells.map(cell => cell.typed).join(","))
+  alone = List.filled_by(lines.size, at => outcome(header + "\n".repeat(at) + lines[at]))
+  expect outcome(header + lines.join("\n"))
+    == (alone.flat_map(each => each.0), alone.flat_map(each => each.1))
+
+  for at, (read, problems) in alone {
+    expect read.size + problems.size == Int(rows[at].any(cell => cell != :empty))
+    if lines[at].count(`"`) % 2 == 1 {
+      expect problems is [problem] and problem.contains("line {at + 2}")
+    }
+  }
+}
+
+test "no line changes how the next one is read" {
+  for last in Cell.all {
+    for first in Cell.all {
+      for second in Cell.all {
+        check_lines_stand_alone([[:word, :word, last], [first, second]])
+        check_lines_stand_alone([[:word, last], [first, second, :word]])
+      }
+    }
+  }
+}
+
+test "no line changes how any other is read" (rows: List<List<Cell>>) {
+  check_lines_stand_alone(rows)
+}
+
 test "reading goes on after a row that's malformed" {
   (lines, problems) = outcome("{header}1,0\n2,0,,\n3,0,5\" deep\n4,0,\"a\"b\n5,0,a\rb\n6,0,\n")
   expect lines == [7] and problems.size == 5
