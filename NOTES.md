@@ -1,9 +1,9 @@
 # Notes
 
 ## Open questions about the spec
-- **May a remark have several lines?** It may, by the rule of thumb below, which errs both ways. It
-  refuses "bands 12, 13" above a second line. And a stray quote can still hide a row that's too
-  short and has no number. Refusing every such remark would close that gap.
+- **Does a lone CR inside quotes end a line?** Only LF and CR LF count toward line numbers, but
+  editors show a lone CR as a break, and a row could hide behind one. So that line is refused, as a
+  remark of several lines is.
 
 ## Rules that must always hold
 1. Every chick comes from exactly one earlier egg, and every proposed history keeps to the team's
@@ -14,7 +14,8 @@
 4. An obscured view sets only a minimum count, and never proves a loss.
 5. A swap is suggested only between neighbors, and only if it reduces the two nests' combined
    contradictions.
-6. No entry is silently left out. Notes that can't be read are refused, with their line numbers.
+6. Every line below the header that isn't blank is counted as an entry, or the notes are refused,
+   with their line numbers.
 7. The report says what was found. The histories as printed keep to the ranges and misfit exactly
    the listed suspects, and every swap that was found is listed.
 8. When a season is given, no report rests on an entry outside it.
@@ -39,9 +40,6 @@
 - Rows are compared as they were typed, but for quotes and spaces around a cell. So `01` doesn't
   repeat `1`, nor `Clear` `clear`. A pair of neighbors that's listed twice gets no warning.
 - A column that's read can't be named twice. Others can.
-- A quoted cell may have several lines, if its row has the header's size and it couldn't be hiding
-  another. It could if it has as many separators as the file has required columns. So could one with
-  any separator, if it has a number that stands alone or both of its quotes do, as ditto marks would.
 - A swap exchanges all of the two nests' entries on some of the days that both were visited. It's
   built from runs of such days, the most helpful first, so other combinations may be missed. Ties go
   to fewer setbacks, and then to fewer days.

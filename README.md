@@ -40,8 +40,7 @@ report couldn't be written.
 ## What it reads
 **The notes** are one season's, in CSV, with a row for each visit to a nest, in any order. Other
 columns are ignored. If a sitting adult hid the contents, the view is `obscured`, and the counts are
-only minimums, which may be left blank. A bare ditto mark (`"`) is refused, even in a column of
-remarks, since in CSV it can hide the rows below it.
+only minimums, which may be left blank.
 
     nest,date,eggs,chicks,view
     11,2026-12-14,0,2,clear
@@ -58,6 +57,10 @@ remarks, since in CSV it can hide the rows below it.
 
 **Neighbors** are nests with consecutive numbers. If yours aren't, add `--neighbors FILE`, which is
 CSV with the columns `nest` and `neighbor`, and a row for each pair.
+
+In both CSV files, **a row is one line.** Every line with an unmatched quote is refused, even in a
+column that's ignored. So a remark can't have several lines, and a ditto mark (`"`) has to be written
+out.
 
 ## Reading the report
 - A history has the fewest suspect entries that any could. Eggs and chicks may be lost, which isn't
@@ -91,9 +94,9 @@ For any entries and ranges, once they've been read:
   printed, the verdict for the exit code is 0 exactly when every nest's notes could all be true. Then
   there are no swaps either.
 
-Three steps of reading are proved too. Each line of a CSV file belongs to exactly one row. Each row
-below the header that isn't skipped as blank gives an entry, or the file is refused. And each entry
-is filed once, under its own nest, in order of date.
+Two steps of reading are proved too. Each line below a CSV file's header that isn't skipped as blank
+gives an entry, or the file is refused. And each entry is filed once, under its own nest, in order of
+date.
 
 ## What's only tested
 - **The report's words,** except that a date is spelled as the right day. Tests read random reports
@@ -105,9 +108,8 @@ is filed once, under its own nest, in order of date.
 - **Finding the swaps that help, and which days they name.** In the model's world, no single run of
   days would help more than what's suggested, and the shorter swaps that NOTES.md lists would all do
   worse. Two mix-ups that only help when both are undone can be missed.
-- **The rest of reading:** the ranges, what a cell says, which rows are blank, that each bad line is
-  named, and whether a cell of several lines could be hiding a row. That last is a rule of thumb,
-  given in NOTES.md.
+- **The rest of reading:** the ranges, what a cell says, which lines are blank, and that each bad
+  line is named.
 - **That the program ends, and without a panic.** Arithmetic and indexes are checked as it runs,
   wherever the compiler couldn't show them to be safe.
 

@@ -66,19 +66,20 @@ test "a file that isn't a table of notes is refused" {
 }
 
 // The ways in which a row gets typed. NEST stands for its nest's number.
-table Typed      | entry: Str                      | remark: Str      | is_bad: Bool {
-  plain          | "NEST,2026-11-01,1,0,clear"     | "wet"            | false
-  quoted         | "\"NEST\",2026-11-01,1,0,clear" | `"1, ""2"", 3"`  | false
-  two_lines      | "NEST,2026-11-01,,,obscured"    | "\"wet,\ncold\"" | false
-  blank          | ",,,,"                          | ""               | false
-  ditto          | "NEST,2026-11-01,1,0,clear"     | `"`              | true
-  inches         | "NEST,2026-11-01,1,0,clear"     | `5"`             | true
-  left_open      | "NEST,2026-11-01,1,0,clear"     | `"wet`           | true
-  short          | "NEST,2026-11-01,1"             | ""               | true
-  short_ditto    | "NEST,2026-11-01"               | `"`              | true
-  long           | "NEST,2026-11-01,1,0,clear"     | "wet,cold"       | true
-  bad_date       | "NEST,today,1,0,clear"          | ""               | true
-  lettered_ditto | "ANEST,2026-11-01,,,obscured"   | `"`              | true
+table Typed      | entry: Str                      | remark: Str     | is_bad: Bool {
+  plain          | "NEST,2026-11-01,1,0,clear"     | "wet"           | false
+  quoted         | "\"NEST\",2026-11-01,1,0,clear" | `"1, ""2"", 3"` | false
+  obscured       | "NEST,2026-11-01,,,obscured"    | `"wet, cold"`   | false
+  blank          | ",,,,"                          | ""              | false
+  ditto          | "NEST,2026-11-01,1,0,clear"     | `"`             | true
+  inches         | "NEST,2026-11-01,1,0,clear"     | `5"`            | true
+  left_open      | "NEST,2026-11-01,1,0,clear"     | `"wet`          | true
+  closing        | "ANEST,2026-11-01"              | `dry"`          | true
+  short          | "NEST,2026-11-01,1"             | ""              | true
+  short_ditto    | "NEST,2026-11-01"               | `"`             | true
+  long           | "NEST,2026-11-01,1,0,clear"     | "wet,cold"      | true
+  bad_date       | "NEST,today,1,0,clear"          | ""              | true
+  lettered_ditto | "ANEST,2026-11-01,,,obscured"   | `"`             | true
 }
 
 // Each row's nest is numbered after its line. Either every row is read, or just the bad ones are

@@ -48,10 +48,16 @@ test "a ditto mark that ends a line doesn't hide one that starts the next" {
   expect outcome("{header}1,0,\n\"\n\"\n") == ([2], [open_quote(3), open_quote(4)])
 }
 
-test "a remark may have several lines" {
-  remark = each("wet, windy\n\nskua \"\"Bob\"\" nearby", "band\r\n4471\r\n", "\n\n")
-  expect outcome("{header}1,0,\"{remark}\"\n2,0,\n") == ([2, 5], [])
-  expect outcome("nest,remarks,eggs\n1,\"{remark}\",0\n2,,0\n") == ([2, 5], [])
+test "a remark of several lines is refused where it starts and where it ends" {
+  remark = each("wet, windy\n\nskua \"\"Bob\"\" nearby", "band\r\n\r\n4471", "\n\n")
+  (lines, problems) =
+    outcome(each("{header}1,0,\"{remark}\"\n2,0,\n", "nest,remarks,eggs\n1,\"{remark}\",0\n2,,0\n"))
+  expect lines == [5]
+  expect problems is [start, end] and start == open_quote(2) and end.contains("line 4")
+}
+
+test "a stray quote hides nothing after a lone CR" {
+  expect outcome("{header}1,0,\"wet\rA2,dry\"\n") == ([], [open_quote(2)])
 }
 
 // The ways in which a cell gets typed.
