@@ -282,6 +282,22 @@ test "a stray quote can't make a row vanish" with scenarios {
   })
 }
 
+test "commas in a column's name don't get a file with semicolons refused" with scenarios {
+  with_tool(() => {
+    write_file(
+      "notes",
+      """
+        nest;date;eggs;chicks;view;wind, rain, snow, mud, ice, fog, sun
+        1;2026-11-01;2;0;clear;y, n, n, y, n, n, n
+        """,
+    )
+    write_file("pairs", "nest;neighbor;rock, path, wall, pond\n1;2;y, n, n, y\n")
+    result = run_command("notes --ranges ranges " + each("", "--neighbors pairs"))
+    expect result.exit_code == 0
+    expect result.stdout == check(["1,2026-11-01,2,0,clear"]).stdout
+  })
+}
+
 test "a clutch that's large for a penguin is checked, after a warning" with scenarios {
   with_tool(() => {
     write_file("ranges", team_ranges.replace("clutch 2", "clutch 5"))
