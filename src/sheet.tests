@@ -119,3 +119,41 @@ test "a column that's read can't be named twice, though several may have no name
 test "columns that are ignored may share a name" {
   expect outcome("nest,band,eggs,Band\n1,4471,0,4472\n") == ([2], [])
 }
+
+// In the order in which they're tried.
+table Mark  | typed: Str {
+  comma     | ","
+  semicolon | ";"
+  tab       | "\t"
+  bar       | "|"
+}
+
+test "a sound file is read, whatever marks its other column has" (
+  separator: Mark,
+  marks: List<Mark>,
+  is_quoted: Bool,
+  has_blank_row: Bool,
+) {
+  words = marks.filter(mark => is_quoted or mark != separator).map(mark => "{mark.typed}y").join("")
+  other = if is_quoted { "\"x{words}\"" } else { "x{words}" }
+  blank = if has_blank_row { separator.typed.repeat(2) } else { "" }
+  names: List<Text> = ["Nest", other, " eggs"]
+  cells: List<Text> = ["1", other, "2"]
+  text = "{blank}\n{names.join(separator.typed)}\n{cells.join(separator.typed)}\n"
+  expect read_rows(text, ["nest", "eggs"], row => "{row.cell("nest")} {row.cell("eggs")}")
+    == ["1 2"]
+}
+
+test "of two separators that give every column, the earlier wins" {
+  one = each(Mark.all)
+  other = each(Mark.all.filter(mark => mark != one))
+  (a, b) = (one.typed, other.typed)
+  text = "nest{a}eggs{a}x{b}nest{b}eggs\n1{a}0{a}x{b}2{b}0\n"
+  expect read_rows(text, ["nest", "eggs"], row => "{row.cell("nest")}")
+    == [if Int(one) < Int(other) { "1" } else { "2" }]
+}
+
+test "if no separator gives every column, the header's own fault is named" {
+  mark = each(Mark.all).typed
+  expect outcome("nest{mark}egg\n1{mark}0\n") == ([], ["the header has no column named eggs"])
+}
