@@ -60,7 +60,8 @@ CSV with the columns `nest` and `neighbor`, and a row for each pair.
 
 In both CSV files, **a row is one line.** Every line with an unmatched quote is refused, even in a
 column that's ignored. So a remark can't have several lines, and a ditto mark (`"`) has to be written
-out.
+out. The separator is the first of comma, semicolon, tab and bar (`|`) that gives the header every
+required column.
 
 ## Reading the report
 - A history has the fewest suspect entries that any could. Eggs and chicks may be lost, which isn't
@@ -108,8 +109,8 @@ date.
 - **Finding the swaps that help, and which days they name.** In the model's world, no single run of
   days would help more than what's suggested, and the shorter swaps that NOTES.md lists would all do
   worse. Two mix-ups that only help when both are undone can be missed.
-- **The rest of reading:** the ranges, what a cell says, which lines are blank, and that each bad
-  line is named.
+- **The rest of reading:** the ranges, the separator, what a cell says, which lines are blank, and
+  that each bad line is named.
 - **That the program ends, and without a panic.** Arithmetic and indexes are checked as it runs,
   wherever the compiler couldn't show them to be safe.
 

@@ -24,14 +24,29 @@ pub fn read_rows<T: Owned>(
   columns: [Str],
   convert: fn(Row) -> T fails BadCell,
 ) -> List<T> {
-  spec separator = csv.guess_separator(text)
-
   // Every line that isn't blank, but for the header, gives a value. Or else the file is refused.
   claim if succeeds {
+    separator = find_separator(text, columns) else csv.guess_separator(text)
     result.size == text.lines().count(line => not is_blank(line, separator)) - 1
   }
 
-  Sheet { lines: text.lines(), separator: csv.guess_separator(text), columns }.convert_rows(convert)
+  // If no separator fits, the file will be refused, and a guess serves to say what's wrong with it.
+  separator = find_separator(text, columns) else csv.guess_separator(text)
+  Sheet { lines: text.lines(), separator, columns }.convert_rows(convert)
+}
+
+const separators: List<csv.Separator> = [',', ';', '\t', '|']
+
+// The first separator that gives the header every column.
+fn find_separator(text: Str, columns: [Str]) -> csv.Separator? {
+  lines = text.lines()
+  for separator in separators {
+    header = lines.first_where(line => not is_blank(line, separator)) else continue
+    names = names_in(header, separator) catch _ { continue }
+    if missing_from(names, columns).is_empty() { return separator }
+  }
+
+  none
 }
 
 fn Sheet.convert_rows<T: Owned>(self, convert: fn(Row) -> T fails BadCell) -> List<T> {
@@ -66,18 +81,25 @@ fn Sheet.convert_rows<T: Owned>(self, convert: fn(Row) -> T fails BadCell) -> Li
 
 // `header` is an index in `lines`.
 fn Sheet.names(self, header: Size) -> List<Text> {
-  cells = cells_in(@lines[header], @separator) catch kind {
+  names = names_in(@lines[header], @separator) catch kind {
     fail Unreadable { problems: [malformed(header + 1, kind)] }
   }
 
-  names = cells.map(name => name.trim().lower_ascii())
   if @columns.any(column => names.count(name => name == column) > 1) {
     fail Unreadable { problems: [malformed(header + 1, :duplicate_column)] }
   }
 
-  missing = @columns.filter(column => not names.any(name => name == column))
+  missing = missing_from(names, @columns)
   if not missing.is_empty() { fail lacking(missing) }
   names
+}
+
+fn names_in(header: Str, separator: csv.Separator) -> List<Text> {
+  cells_in(header, separator).map(name => name.trim().lower_ascii())
+}
+
+fn missing_from(names: [Text], columns: [Str]) -> List<Str> {
+  columns.filter(column => not names.any(name => name == column))
 }
 
 fn lacking(columns: [Str]) -> Unreadable {
