@@ -54,6 +54,10 @@ only minimums, which may be left blank.
     incubation 34 to 37                 # days from laying to hatching
     leaving 70 to 90                    # days from hatching to leaving the nest
     first-egg 2026-10-20 to 2026-11-30  # optional: when laying may start
+    season 2026-10-01 to 2027-04-30     # optional: when entries may be dated
+
+An entry that's dated outside the `season` is refused, which catches a mistyped year. The season
+limits only the entries, so a history may reach outside it.
 
 **Neighbors** are nests with consecutive numbers. If yours aren't, add `--neighbors FILE`, which is
 CSV with the columns `nest` and `neighbor`, and a row for each pair.
@@ -75,7 +79,8 @@ required column.
   miscount that happens to fit next door.
 - Only visits on the same day are swapped, so neighbors that are never visited on the same day never
   get a swap. Rarely, a swap is missed, or names more days than it needs to.
-- Dates are taken as written, so a mistyped year is only suspect if that entry's counts don't fit.
+- Without a `season`, dates are taken as written, so a mistyped year can go unnoticed or make a right
+  entry the suspect.
 
 ## What's proved
 For any entries and ranges, once they've been read:
@@ -95,9 +100,9 @@ For any entries and ranges, once they've been read:
   printed, the verdict for the exit code is 0 exactly when every nest's notes could all be true. Then
   there are no swaps either.
 
-Two steps of reading are proved too. Each line below a CSV file's header that isn't skipped as blank
-gives an entry, or the file is refused. And each entry is filed once, under its own nest, in order of
-date.
+Three things about reading are proved too. Each line below a CSV file's header that isn't skipped as blank
+gives an entry, or the file is refused. Each entry is filed once, under its own nest, in order of
+date. And if the ranges that were read have a season, no entry outside it is reviewed.
 
 ## What's only tested
 - **The report's words,** except that a date is spelled as the right day. Tests read random reports

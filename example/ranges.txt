@@ -4,3 +4,4 @@ laying 2 to 4                       # days from one egg to the next
 incubation 34 to 37                 # days from laying to hatching
 leaving 70 to 90                    # days from hatching to leaving the nest
 first-egg 2026-10-20 to 2026-11-30  # optional: when laying may start
+season 2026-10-01 to 2027-04-30     # optional: when entries may be dated

@@ -56,6 +56,7 @@ fn run(options: Options) -> Exit {
       and used == given
   }
 
+  claim before colony.review(reviewed, _, used) { notes.are_within(reviewed, used.season) }
   claim before colony.review(reviewed, compared, _) {
     if options.neighbors is none {
       compared == neighbors.by_number(reviewed)
@@ -77,7 +78,7 @@ fn run(options: Options) -> Exit {
     fail bad_file(options.ranges, [e.message])
   }
 
-  nests = notes.parse(read_text(options.notes)) catch sheet.Unreadable(e) {
+  nests = notes.parse(read_text(options.notes), team_ranges.season) catch sheet.Unreadable(e) {
     fail bad_file(options.notes, e.problems)
   }
 

@@ -163,9 +163,18 @@ fn check_random_colony(seed: u64) -> Text {
   entries = rows.map(
     ((number, visit)) => "{number},{date(visit.day)},{visit.eggs},{visit.chicks},{visit.view.name}"
   )
-  result = check(entries, if has_list { "--neighbors pairs" } else { "" })
+  options = if has_list { "--neighbors pairs" } else { "" }
+  result = check(entries, options)
   suspects = reader.check_report(result.stdout, nests, pairs, small)
   expect result.exit_code == min(suspects, 1) and result.stderr.is_empty()
+
+  // Even the shortest season that includes every entry changes nothing.
+  days = rows.map(row => row.1.day)
+  if days.min() is some(first) and days.max() is some(last) {
+    write_file("ranges", ranges_file(small) + "\nseason {date(first)} to {date(last)}")
+    expect check(entries, options) == result
+  }
+
   result.stdout
 }
 
@@ -219,6 +228,45 @@ test "a mistyped year doesn't turn a forecast into the past" with scenarios {
     result = check(["1,2026-11-01,0,1,clear", "1,2026-11-04,0,1,clear", "1,2062-11-07,0,1,clear"])
     expect result.stdout.contains("Nest 1, 2062-11-07, line 4")
     expect result.stdout.contains("due to leave by 2026-12-31")
+  })
+}
+
+// The ranges that the example has, without its dates.
+const example_ranges = "clutch 2\nlaying 2 to 4\nincubation 34 to 37\nleaving 70 to 90\n"
+
+test "with a season, a mistyped year is refused" with scenarios {
+  with_tool(() => {
+    write_file("ranges", example_ranges + "season 2026-10-01 to 2027-04-30")
+    expected = "date should be in the season (2026-10-01 to 2027-04-30)"
+    expect check(["1,2026-12-20,0,2,clear", "1,2026-01-03,0,2,clear", "1,2026-01-06,0,2,clear"])
+      == CommandResult {
+        exit_code: 2,
+        stderr: "nestcheck: notes: line 3: {expected}, not \"2026-01-03\"\n"
+          + "nestcheck: notes: line 4: {expected}, not \"2026-01-06\"\n",
+      }
+
+    expect check(["1,2026-11-01,2,0,clear", "1,2027-05-01,,,obscured"]) == CommandResult {
+      exit_code: 2,
+      stderr: "nestcheck: notes: line 3: {expected}, not \"2027-05-01\"\n",
+    }
+  })
+}
+
+test "a season includes both ends, and a history may reach outside it" with scenarios {
+  with_tool(() => {
+    write_file("ranges", example_ranges + "season 2026-12-20 to 2027-01-06")
+    expect check(["1,2026-12-20,0,2,clear", "1,2027-01-03,0,2,clear", "1,2027-01-06,0,2,clear"])
+      == CommandResult {
+        stdout: """
+          Checked 3 entries for 1 nest: nothing is suspect.
+
+          Histories
+            Nest 1
+              Egg 1: laid by 2026-11-14, hatched by 2026-12-20, due to leave by 2027-03-20
+              Egg 2: laid by 2026-11-16, hatched by 2026-12-20, due to leave by 2027-03-20
+
+          """,
+      }
   })
 }
 

@@ -1,5 +1,6 @@
 // The field workers' notes, and the CSV file that holds them.
 import time
+import ./ranges { Season }
 import ./sheet { BadCell, Row }
 
 pub type NestNumber = Int where it >= 0
@@ -17,18 +18,31 @@ pub data Nest { number: NestNumber, visits: List<Visit> }
 data Entry { nest: NestNumber, visit: Visit }
 
 // Returns the nests in order of number, each with its visits in order of date.
-pub fn parse(text: Str) -> List<Nest> {
-  by_nest(sheet.read_rows(text, ["nest", "date", "eggs", "chicks", "view"], row => {
-    Entry { nest: nest_number(row, "nest"), visit: parse_visit(row) }
-  }))
+pub fn parse(text: Str, season: Season? = none) -> List<Nest> {
+  claim if succeeds { are_within(result, season) }
+
+  columns = ["nest", "date", "eggs", "chicks", "view"]
+  by_nest(sheet.read_rows(text, columns, row => parse_entry(row, season)))
 }
 
-// No entry is lost, repeated or filed under another nest.
+pub spec fn are_within(nests: [Nest], season: Season?) -> Bool {
+  if season is some(days) {
+    every nest in nests {
+      every visit in nest.visits { days.first <= visit.day <= days.last }
+    }
+  }
+}
+
+// No entry is lost, repeated, made up or filed under another nest.
 fn by_nest(entries: [Entry]) -> List<Nest> {
   claim every entry in entries { result.any(nest => nest.number == entry.nest) }
   claim every i in 1..result.size { result[i - 1].number < result[i].number }
   claim every nest in result {
     has_just(nest, entries.filter(entry => entry.nest == nest.number))
+  }
+
+  claim every nest in result {
+    every visit in nest.visits { entries.any(entry => entry.visit == visit) }
   }
 
   entries
@@ -46,22 +60,31 @@ spec fn has_just(nest: Nest, entries: [Entry]) -> Bool {
 
 fn nest_of(number: NestNumber, entries: [Entry]) -> Nest {
   claim result.number == number and has_just(result, entries)
+  claim every visit in result.visits { entries.any(entry => entry.visit == visit) }
 
   Nest { number, visits: entries.map(entry => entry.visit).sorted_by(visit => visit.day) }
 }
 
-fn parse_visit(row: Row) -> Visit {
-  date =
-    time.Date.parse(row.cell("date")) else fail bad_cell(row, "date", "a date such as 2026-11-05")
+fn parse_entry(row: Row, season: Season?) -> Entry {
+  // The season comes first, so that no other slip on the line keeps it from being mentioned.
+  typed_day = time.Date.parse(row.cell("date"))?.day_number()
+  if typed_day is some(day) and season is some(days) and not days.has(day) {
+    fail bad_cell(row, "date", "in the season ({days.text()})")
+  }
+
+  nest = nest_number(row, "nest")
+  day = typed_day else fail bad_cell(row, "date", "a date such as 2026-11-05")
   view = View.from_name(row.cell("view").lower_ascii())
     else fail bad_cell(row, "view", "clear or obscured")
-  Visit {
+  visit = Visit {
     line: row.line,
-    day: date.day_number(),
+    day,
     eggs: count(row, "eggs", view),
     chicks: count(row, "chicks", view),
     view,
   }
+
+  Entry { nest, visit }
 }
 
 // A blank is only a minimum of 0 if the view was obscured. In a clear view, reading it as 0 could

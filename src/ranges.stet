@@ -9,12 +9,19 @@ pub type Clutch = u8 where it >= 1
 pub data Span { least: Days, most: Days } where least <= most
 pub data Season { first: time.DayNumber, last: time.DayNumber } where first <= last
 
+pub fn Season.has(self, day: time.DayNumber) -> Bool { @first <= day <= @last }
+
+pub fn Season.text(self) -> Text {
+  "{time.Date.from_day_number(@first)} to {time.Date.from_day_number(@last)}"
+}
+
 pub data Ranges {
   clutch: Clutch,    // The most eggs that are laid in one nest.
   laying: Span,      // From one egg to the next.
   incubation: Span,  // From laying to hatching.
   leaving: Span,     // From hatching to leaving the nest.
   first_egg: Season? = none,
+  season: Season? = none,  // Limits the entries' dates, and not a history's.
 }
 
 table Setting | word: Str    | example: Str {
@@ -23,6 +30,7 @@ table Setting | word: Str    | example: Str {
   incubation  | "incubation" | "incubation 34 to 37"
   leaving     | "leaving"    | "leaving 70 to 90"
   first_egg   | "first-egg"  | "first-egg 2026-10-20 to 2026-11-30"
+  season      | "season"     | "season 2026-10-01 to 2027-04-30"
 }
 
 pub data BadRanges { message: Text }
@@ -38,6 +46,7 @@ pub fn parse(text: Str) -> Ranges {
     incubation: required(lines, :incubation).span(),
     leaving: required(lines, :leaving).span(),
     first_egg: if lines.get(:first_egg) is some(line) { line.season() } else { none },
+    season: if lines.get(:season) is some(line) { line.season() } else { none },
   }
 }
 

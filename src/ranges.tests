@@ -8,12 +8,14 @@ fn refusal(text: Str) -> Text {
 test "settings come in any order and case, with comments and a byte-order mark" {
   text = "\u{feff}# Gentoo\r\n\r\nLeaving 70 to 90\r\n clutch\t2  # rarely 3\r\n"
     + "first-egg 1970-01-02 to 1970-01-31\r\nincubation 34 to 37\r\nlaying 3 to 3"
+    + "\r\nSeason 1970-01-01 to 1970-02-01"
   expect parse(text) == Ranges {
     clutch: 2,
     laying: Span { least: 3, most: 3 },
     incubation: Span { least: 34, most: 37 },
     leaving: Span { least: 70, most: 90 },
     first_egg: Season { first: 1, last: 30 },
+    season: Season { first: 0, last: 31 },
   }
 }
 
@@ -29,7 +31,9 @@ test "a missing, repeated or unknown setting is refused" {
   expect refusal(usual.replace("leaving", "#")) == `a line such as "leaving 70 to 90" is missing`
   expect refusal(usual + "clutch 3") == "line 5: clutch is given twice"
   expect refusal(usual + "molt 3")
-    == `line 5: "molt" isn't one of clutch, laying, incubation, leaving, first-egg`
+    == `line 5: "molt" isn't one of clutch, laying, incubation, leaving, first-egg, season`
+  expect refusal(usual + "season 2026-10-01 to 2026-10-01\n".repeat(2))
+    == "line 6: season is given twice"
 }
 
 test "a bad clutch is refused" {
@@ -45,5 +49,7 @@ test "a bad span is refused" {
 
 test "a bad season is refused" {
   season = each("2026-11-02 to 2026-11-01", "2026-02-30 to 2026-11-01", "1 to 2")
-  expect refusal("{usual}first-egg {season}").starts_with("line 5: expected two dates")
+  setting = each("first-egg", "season")
+  expect refusal("{usual}{setting} {season}")
+    .starts_with("line 5: expected two dates, the earlier first, as in \"{setting} ")
 }

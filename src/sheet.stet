@@ -30,6 +30,12 @@ pub fn read_rows<T: Owned>(
     result.size == text.lines().count(line => not is_blank(line, separator)) - 1
   }
 
+  claim if succeeds {
+    every value in result {
+      any row: Row { convert(row) returns made and identical(made, value) }
+    }
+  }
+
   // If no separator fits, the file will be refused, and a guess serves to say what's wrong with it.
   separator = find_separator(text, columns) else csv.guess_separator(text)
   Sheet { lines: text.lines(), separator, columns }.convert_rows(convert)
@@ -54,12 +60,21 @@ fn Sheet.convert_rows<T: Owned>(self, convert: fn(Row) -> T fails BadCell) -> Li
     result.size == @lines.count(line => not is_blank(line, @separator)) - 1
   }
 
+  claim if succeeds {
+    every value in result {
+      any row: Row { convert(row) returns made and identical(made, value) }
+    }
+  }
+
   header = @lines.find_where(line => not is_blank(line, @separator)) else fail lacking(@columns)
   names = @names(header)
   var values = List<T>(), problems = List<Text>()
   for at in header + 1..@lines.size {
     invariant values.size + problems.size
       == @lines[..at].count(line => not is_blank(line, @separator)) - 1
+    invariant every value in values {
+      any row: Row { convert(row) returns made and identical(made, value) }
+    }
 
     if is_blank(@lines[at], @separator) { continue }
     line = at + 1
