@@ -15,9 +15,6 @@ pub fn Row.cell(self, column: Str) -> Str {
   @cells[at].trim()
 }
 
-// `columns` are the ones that the file has to have.
-data Sheet { lines: List<Str>, separator: csv.Separator, columns: [Str] }
-
 // Converts each row that isn't blank, from a file that has to have these columns.
 pub fn read_rows<T: Owned>(
   text: Str,
@@ -30,6 +27,7 @@ pub fn read_rows<T: Owned>(
     result.size == text.lines().count(line => not is_blank(line, separator)) - 1
   }
 
+  // No value is made up.
   claim if succeeds {
     every value in result {
       any row: Row { convert(row) returns made and identical(made, value) }
@@ -38,7 +36,33 @@ pub fn read_rows<T: Owned>(
 
   // If no separator fits, the file will be refused, and a guess serves to say what's wrong with it.
   separator = find_separator(text, columns) else csv.guess_separator(text)
-  Sheet { lines: text.lines(), separator, columns }.convert_rows(convert)
+  lines = text.lines()
+  header = lines.find_where(line => not is_blank(line, separator)) else fail lacking(columns)
+  names = checked_names(lines[header], header + 1, separator, columns)
+  var values = List<T>(), problems = List<Text>()
+  for at in header + 1..lines.size {
+    invariant values.size + problems.size
+      == lines[..at].count(line => not is_blank(line, separator)) - 1
+    invariant every value in values {
+      any row: Row { convert(row) returns made and identical(made, value) }
+    }
+
+    if is_blank(lines[at], separator) { continue }
+    line = at + 1
+    {
+      cells = cells_in(lines[at], separator)
+      if cells.size != names.size { fail csv.ErrorKind.wrong_cell_count }
+      values.push(convert(Row { line, names, cells }))
+    } catch e {
+      problems.push(match e {
+        csv.ErrorKind(kind) => malformed(line, kind)
+        BadCell(bad) => "line {line}: {bad.message}"
+      })
+    }
+  }
+
+  if not problems.is_empty() { fail Unreadable { problems } }
+  values
 }
 
 const separators: List<csv.Separator> = [',', ';', '\t', '|']
@@ -55,56 +79,16 @@ fn find_separator(text: Str, columns: [Str]) -> csv.Separator? {
   none
 }
 
-fn Sheet.convert_rows<T: Owned>(self, convert: fn(Row) -> T fails BadCell) -> List<T> {
-  claim if succeeds {
-    result.size == @lines.count(line => not is_blank(line, @separator)) - 1
+fn checked_names(header: Str, line: Size, separator: csv.Separator, columns: [Str]) -> List<Text> {
+  names = names_in(header, separator) catch kind {
+    fail Unreadable { problems: [malformed(line, kind)] }
   }
 
-  claim if succeeds {
-    every value in result {
-      any row: Row { convert(row) returns made and identical(made, value) }
-    }
+  if columns.any(column => names.count(name => name == column) > 1) {
+    fail Unreadable { problems: [malformed(line, :duplicate_column)] }
   }
 
-  header = @lines.find_where(line => not is_blank(line, @separator)) else fail lacking(@columns)
-  names = @names(header)
-  var values = List<T>(), problems = List<Text>()
-  for at in header + 1..@lines.size {
-    invariant values.size + problems.size
-      == @lines[..at].count(line => not is_blank(line, @separator)) - 1
-    invariant every value in values {
-      any row: Row { convert(row) returns made and identical(made, value) }
-    }
-
-    if is_blank(@lines[at], @separator) { continue }
-    line = at + 1
-    {
-      cells = cells_in(@lines[at], @separator)
-      if cells.size != names.size { fail csv.ErrorKind.wrong_cell_count }
-      values.push(convert(Row { line, names, cells }))
-    } catch e {
-      problems.push(match e {
-        csv.ErrorKind(kind) => malformed(line, kind)
-        BadCell(bad) => "line {line}: {bad.message}"
-      })
-    }
-  }
-
-  if not problems.is_empty() { fail Unreadable { problems } }
-  values
-}
-
-// `header` is an index in `lines`.
-fn Sheet.names(self, header: Size) -> List<Text> {
-  names = names_in(@lines[header], @separator) catch kind {
-    fail Unreadable { problems: [malformed(header + 1, kind)] }
-  }
-
-  if @columns.any(column => names.count(name => name == column) > 1) {
-    fail Unreadable { problems: [malformed(header + 1, :duplicate_column)] }
-  }
-
-  missing = missing_from(names, @columns)
+  missing = missing_from(names, columns)
   if not missing.is_empty() { fail lacking(missing) }
   names
 }
