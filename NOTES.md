@@ -39,6 +39,7 @@
 - A line that's dated outside the season is refused for that, whatever else its cells say.
 - Rows are compared as they were typed, but for quotes and spaces around a cell. So `01` doesn't
   repeat `1`, nor `Clear` `clear`. A pair of neighbors that's listed twice gets no warning.
+- Remarks needn't be UTF-8, and are compared byte for byte. A message shows such a byte as `\x{e9}`.
 - A column that's read can't be named twice. Others can.
 - A swap exchanges all of the two nests' entries on some of the days that both were visited. It's
   built from runs of such days, the most helpful first, so other combinations may be missed. Ties go

@@ -35,7 +35,8 @@ That prints:
         Egg 2: laid by 2026-11-14, hatched by 2026-12-21, due to leave by 2027-03-21
 
 It exits with 0 if nothing is suspect, 1 if something is, 2 if the input can't be read, and 3 if the
-report couldn't be written.
+report couldn't be written. Warnings go to standard error, and only when no input is refused. They
+change neither the report nor the exit code.
 
 ## What it reads
 **The notes** are one season's, in CSV, with a row for each visit to a nest, in any order. Other
@@ -45,6 +46,10 @@ only minimums, which may be left blank.
     nest,date,eggs,chicks,view
     11,2026-12-14,0,2,clear
     11,2026-12-22,0,1,obscured
+
+Each row is one observation, so a miscount that's pasted twice can outvote a right entry. A row whose
+cells all equal an earlier row's, apart from spaces around them, gets a warning, and both are still
+counted. Ignored columns are compared too, so two workers who give their names get no warning.
 
 **The ranges** are a text file:
 

@@ -35,23 +35,29 @@ const largest_quick_clutch = 4
 data Failure { exit: Exit, messages: List<Text> }
 
 // Only ASCII is interpreted, so a column of remarks may be in any encoding that extends it.
+// Bytes that aren't UTF-8 are escaped as in a file's name. Replacing them would make two workers'
+// names look the same, and their rows like repeats.
 fn read_text(file: cli.File) -> Text {
   bytes = io.reader(file.path()).read_all() catch e {
     fail Failure { exit: :bad_input, messages: ["{e.unquoted()}"] }
   }
 
-  bytes.utf8_lossy()
+  system.decode_file_name(bytes)
 }
 
 fn bad_file(file: cli.File, problems: [Text]) -> Failure {
   Failure { exit: :bad_input, messages: problems.map(problem => "{file.text()}: {problem}") }
 }
 
+fn warn(message: Str) {
+  Log.line("nestcheck: warning: {system.unquoted_line(message)}")
+}
+
 fn run(options: Options) -> Exit {
   // All that was read is reviewed, and the report and the exit code are those of that review.
   claim before colony.review(reviewed, _, used) {
-    last notes.parse returned nests
-      and reviewed == nests
+    last notes.parse returned noted
+      and reviewed == noted.nests
       and last ranges.parse returned given
       and used == given
   }
@@ -74,25 +80,32 @@ fn run(options: Options) -> Exit {
     last colony.review returned review and result.code == if review.has_suspects() { 1 } else { 0 }
   }
 
+  // There are no warnings if any input is refused.
+  claim if warn called { succeeds or fails Failure { exit: :output_lost, .. } }
+
   team_ranges = ranges.parse(read_text(options.ranges)) catch ranges.BadRanges(e) {
     fail bad_file(options.ranges, [e.message])
   }
 
-  nests = notes.parse(read_text(options.notes), team_ranges.season) catch sheet.Unreadable(e) {
+  noted = notes.parse(read_text(options.notes), team_ranges.season) catch sheet.Unreadable(e) {
     fail bad_file(options.notes, e.problems)
   }
 
   pairs = if options.neighbors is some(file) {
     neighbors.parse(read_text(file)) catch sheet.Unreadable(e) { fail bad_file(file, e.problems) }
   } else {
-    neighbors.by_number(nests)
+    neighbors.by_number(noted.nests)
+  }
+
+  for repeat in noted.repeats {
+    warn("line {repeat.line} repeats line {repeat.first}, and both are counted")
   }
 
   if team_ranges.clutch > largest_quick_clutch {
-    Log.line("nestcheck: warning: with a clutch of {team_ranges.clutch}, this may take very long")
+    warn("with a clutch of {team_ranges.clutch}, this may take very long")
   }
 
-  review = colony.review(nests, pairs, team_ranges)
+  review = colony.review(noted.nests, pairs, team_ranges)
   io.with_stdout(print => print(report.write(review))) catch e {
     fail Failure { exit: :output_lost, messages: ["the report is incomplete: {e.text()}"] }
   }

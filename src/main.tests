@@ -166,7 +166,14 @@ fn check_random_colony(seed: u64) -> Text {
   options = if has_list { "--neighbors pairs" } else { "" }
   result = check(entries, options)
   suspects = reader.check_report(result.stdout, nests, pairs, small)
-  expect result.exit_code == min(suspects, 1) and result.stderr.is_empty()
+  expect result.exit_code == min(suspects, 1)
+
+  var warnings = ""
+  for at, entry in entries {
+    if entries[..at].find(entry) is some(first) { warnings.add(repeat_warning(at + 2, first + 2)) }
+  }
+
+  expect result.stderr == warnings
 
   // Even the shortest season that includes every entry changes nothing.
   days = rows.map(row => row.1.day)
@@ -176,6 +183,10 @@ fn check_random_colony(seed: u64) -> Text {
   }
 
   result.stdout
+}
+
+fn repeat_warning(line: Int, first: Int) -> Text {
+  "nestcheck: warning: line {line} repeats line {first}, and both are counted\n"
 }
 
 fn ranges_file(given: ranges.Ranges) -> Text {
@@ -355,6 +366,66 @@ test "a clutch that's large for a penguin is checked, after a warning" with scen
   })
 }
 
+test "a miscount that's pasted twice gets a warning, and still counts" with scenarios {
+  with_tool(() => {
+    write_file("ranges", example_ranges)
+    result = check([
+      "1,2026-11-01,2,0,clear", "1,2026-11-04,2,0,clear", "1,2026-11-07,1,0,clear",
+      "1,2026-11-07,1,0,clear", "1,2026-11-10,2,0,clear",
+    ])
+    expect result == CommandResult {
+      exit_code: 1,
+      stdout: """
+        Checked 5 entries for 1 nest: 1 suspect entry, 0 possible swaps.
+        Look again at nest 1.
+
+        Suspect entries
+          Nest 1, 2026-11-10, line 6
+            Noted 2 eggs, but the history has 1 egg.
+
+        Histories
+          Nest 1
+            Egg 1: laid by 2026-10-30, lost by 2026-11-07
+            Egg 2: laid by 2026-11-01, due to hatch by 2026-12-08
+
+        """,
+      stderr: "nestcheck: warning: line 5 repeats line 4, and both are counted\n",
+    }
+  })
+}
+
+test "two workers' names differ even if they aren't UTF-8" with scenarios {
+  with_tool(() => {
+    row = "\n1,2026-11-01,0,0,clear,"
+    ivan: List<u8> = [0xc8, 0xe2, 0xe0, 0xed]  // These are in Windows-1251.
+    oleg: List<u8> = [0xce, 0xeb, 0xe5, 0xe3]
+    write_file("notes", concat(["{header.trim()},who", row, ivan, row, oleg, row, ivan]))
+    result = run_command("notes --ranges ranges")
+    expect result.exit_code == 0 and result.stderr == repeat_warning(4, 2)
+
+    write_file("notes", concat([header.trim(), row.trim_suffix(","), [0xe9]]))
+    expect run_command("notes --ranges ranges").stderr
+      == "nestcheck: notes: line 2: view should be clear or obscured, not \"clear\\x\{e9}\"\n"
+  })
+}
+
+test "there are no warnings when any input is refused" with scenarios {
+  with_tool(() => {
+    write_file("ranges", team_ranges.replace("clutch 2", "clutch 5"))
+    twice: List<Text> = ["1,2026-11-01,0,0,clear", "1,2026-11-01,0,0,clear"]
+    expect check(twice + ["1,2026-11-04,0,0,foggy"]) == CommandResult {
+      exit_code: 2,
+      stderr: "nestcheck: notes: line 4: view should be clear or obscured, not \"foggy\"\n",
+    }
+
+    write_file("pairs", "nest,neighbor\n1,2\n3,3\n")
+    expect check(twice, "--neighbors pairs") == CommandResult {
+      exit_code: 2,
+      stderr: "nestcheck: pairs: line 3: a nest can't be its own neighbor\n",
+    }
+  })
+}
+
 test "remarks needn't be UTF-8" with scenarios {
   with_tool(() => {
     write_file("notes", concat([
@@ -375,7 +446,7 @@ test "damaged notes are refused or checked, without a hang or a panic" (
   index = Int(position) % input.size
   if new_byte is some(byte) { input[index] = byte } else { input.truncate(index) }
   usual = ranges.parse(team_ranges)
-  nests = notes.parse(input.utf8_lossy()) catch _ { return }
+  nests = notes.parse(system.decode_file_name(input)).nests catch _ { return }
   _ = tasks.isolated(
     limits: tasks.Limits { cpu: :total(5s), memory: 1 << 28 },
     () => report.write(colony.review(nests, neighbors.by_number(nests), usual)).size,

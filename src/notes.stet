@@ -15,14 +15,20 @@ pub data Visit { line: Size, day: time.DayNumber, eggs: Count, chicks: Count, vi
 
 pub data Nest { number: NestNumber, visits: List<Visit> }
 
-data Entry { nest: NestNumber, visit: Visit }
+// A line whose cells all equal those of an earlier one. `first` is the earliest of those.
+pub data Repeat { line: Size, first: Size }
 
-// Returns the nests in order of number, each with its visits in order of date.
-pub fn parse(text: Str, season: Season? = none) -> List<Nest> {
-  claim if succeeds { are_within(result, season) }
+// The nests are in order of number, each with its visits in order of date, repeated or not.
+pub data Notes { nests: List<Nest>, repeats: List<Repeat> }
+
+data Entry { nest: NestNumber, visit: Visit, contents: Text }
+
+pub fn parse(text: Str, season: Season? = none) -> Notes {
+  claim if succeeds { are_within(result.nests, season) }
 
   columns = ["nest", "date", "eggs", "chicks", "view"]
-  by_nest(sheet.read_rows(text, columns, row => parse_entry(row, season)))
+  entries = sheet.read_rows(text, columns, row => parse_entry(row, season))
+  Notes { nests: by_nest(entries), repeats: repeats_in(entries) }
 }
 
 pub spec fn are_within(nests: [Nest], season: Season?) -> Bool {
@@ -65,6 +71,17 @@ fn nest_of(number: NestNumber, entries: [Entry]) -> Nest {
   Nest { number, visits: entries.map(entry => entry.visit).sorted_by(visit => visit.day) }
 }
 
+fn repeats_in(entries: [Entry]) -> List<Repeat> {
+  var first_lines = Map<Str, Size>(), repeats = List<Repeat>()
+  for entry in entries {
+    line = entry.visit.line
+    first = first_lines.get_or_insert(entry.contents, line)
+    if first != line { repeats.push(Repeat { line, first }) }
+  }
+
+  repeats
+}
+
 fn parse_entry(row: Row, season: Season?) -> Entry {
   // The season comes first, so that no other slip on the line keeps it from being mentioned.
   typed_day = time.Date.parse(row.cell("date"))?.day_number()
@@ -84,7 +101,7 @@ fn parse_entry(row: Row, season: Season?) -> Entry {
     view,
   }
 
-  Entry { nest, visit }
+  Entry { nest, visit, contents: row.contents() }
 }
 
 // A blank is only a minimum of 0 if the view was obscured. In a clear view, reading it as 0 could

@@ -7,7 +7,7 @@ fn problems_in(text: Str, season: Season? = none) -> List<Text> {
 
 test "entries are grouped by nest and put in order" {
   text = header + "10,1970-01-05,1,1,clear\n9,1970-01-03,,1,obscured\n010,1970-01-02,22,0,clear"
-  expect parse(text) == [
+  expect parse(text).nests == [
     Nest { number: 9, visits: [Visit { line: 3, day: 2, eggs: 0, chicks: 1, view: :obscured }] },
     Nest {
       number: 10,
@@ -22,7 +22,7 @@ test "entries are grouped by nest and put in order" {
 test "a spreadsheet's export is read, with its extra columns and blank rows" {
   text =
     "\u{feff}Date; Nest ;Who;View;Chicks;Eggs\r\n;;;;;\r\n1970-01-01; 4;\"A; B\";Clear ;0;2\r\n"
-  expect parse(text)
+  expect parse(text).nests
     == [Nest { number: 4, visits: [Visit { line: 3, day: 0, eggs: 2, chicks: 0, view: :clear }] }]
 }
 
@@ -33,7 +33,7 @@ test "no entry is lost or changed" (entries: List<(u8, Visit)>) {
     text.add("{number},{date},{visit.eggs},{visit.chicks},{visit.view.name}\n")
   }
 
-  nests = parse(text)
+  nests = parse(text).nests
   expect nests.sum(nest => nest.visits.size) == entries.size
   for at, (number, visit) in entries {
     expect nests.any(
@@ -123,7 +123,7 @@ fn check_every_row_counts(rows: [Typed], remarks_first: Bool, separator: Str, en
   text = text.replace(",", separator).replace("\n", ending)
   expect problems_in(text).map(problem => line_named_in(problem)) == bad
   if bad.is_empty() {
-    expect parse(text)
+    expect parse(text).nests
         .flat_map(nest => nest.visits.map(visit => (Int(nest.number), Int(visit.line))))
       == good.map(line => (line, line))
   }
@@ -210,4 +210,39 @@ test "other columns change nothing, wherever they are" (extras: List<(u8, u8, u8
   }
 
   expect parse("{names.join(",")}\n{cells.join(",")}\n") == parse(header + entry)
+}
+
+// Each way to type a row's last two cells, with a number that's shared by those that are equal.
+table Ending  | typed: Str       | kind: Int {
+  ann         | "clear,Ann"      | 1
+  spaced      | " clear\t, Ann " | 1
+  quoted      | `"clear"," Ann"` | 1
+  capital     | "Clear,Ann"      | 2
+  bo          | "clear,Bo"       | 3
+  nobody      | "clear,"         | 4
+  only_spaces | "clear,  "       | 4
+  split_name  | "clear,A nn"     | 5
+}
+
+// Nests 1 and 11 have eggs 10 and 0, which are only the same if their cells run together.
+test "each repeated row is named with the earliest like it, and still counts" (
+  rows: List<(Bool, Ending)?>,
+) {
+  var text = "date,nest,eggs,chicks,view,who\n", expected = List<Repeat>()
+  for at, row in rows {
+    (is_first_nest, ending) = row else {
+      text.add(",,,,,\n")
+      continue
+    }
+
+    text.add("2026-11-01,{if is_first_nest { "1,10" } else { "11,0" }},0,{ending.typed}\n")
+    earlier = rows[..at].find_where(
+      other => other is some((nest, cells)) and nest == is_first_nest and cells.kind == ending.kind
+    )
+    if earlier is some(first) { expected.push(Repeat { line: at + 2, first: first + 2 }) }
+  }
+
+  noted = parse(text)
+  expect noted.repeats == expected
+  expect noted.nests.sum(nest => nest.visits.size) == rows.count(row => row is not none)
 }

@@ -15,6 +15,10 @@ pub fn Row.cell(self, column: Str) -> Str {
   @cells[at].trim()
 }
 
+// Two rows have the same contents if all their cells are equal, apart from spaces around them. No
+// cell has a line break, so joining them by one loses nothing.
+pub fn Row.contents(self) -> Text { @cells.map(cell => cell.trim()).join("\n") }
+
 // Converts each row that isn't blank, from a file that has to have these columns.
 pub fn read_rows<T: Owned>(
   text: Str,
