@@ -65,7 +65,8 @@ An entry that's dated outside the `season` is refused, which catches a mistyped 
 limits only the entries, so a history may reach outside it.
 
 **Neighbors** are nests with consecutive numbers. If yours aren't, add `--neighbors FILE`, which is
-CSV with the columns `nest` and `neighbor`, and a row for each pair.
+CSV with the columns `nest` and `neighbor`, and a row for each pair. One warning names all the listed
+nests that have no notes, since their pairs can't be tried.
 
 In both CSV files, **a row is one line.** Every line with an unmatched quote is refused, even in a
 column that's ignored. So a remark can't have several lines, and a ditto mark (`"`) has to be written

@@ -101,6 +101,11 @@ fn run(options: Options) -> Exit {
     warn("line {repeat.line} repeats line {repeat.first}, and both are counted")
   }
 
+  unvisited = neighbors.without_notes(pairs, noted.nests)
+  if not unvisited.is_empty() {
+    warn("listed as neighbors, but with no notes: {unvisited.map(nest => "{nest}").join(", ")}")
+  }
+
   if team_ranges.clutch > largest_quick_clutch {
     warn("with a clutch of {team_ranges.clutch}, this may take very long")
   }

@@ -121,6 +121,36 @@ test "a list of neighbors replaces the numbering" with scenarios {
   })
 }
 
+test "listed nests with no notes are named once, in rising order" with scenarios {
+  with_tool(() => {
+    write_file("ranges", example_ranges)
+    write_file("pairs", "nest,neighbor\n11,21\n21,12\n11,9\n")
+    expect check(["11,2026-11-01,2,0,clear", "12,2026-11-01,0,0,clear"], "--neighbors pairs")
+      == CommandResult {
+        stdout: """
+          Checked 2 entries for 2 nests: nothing is suspect.
+
+          Histories
+            Nest 11
+              Egg 1: laid by 2026-10-30, due to hatch by 2026-12-06
+              Egg 2: laid by 2026-11-01, due to hatch by 2026-12-08
+            Nest 12: no eggs
+
+          """,
+        stderr: "nestcheck: warning: listed as neighbors, but with no notes: 9, 21\n",
+      }
+  })
+}
+
+test "a long list of nests with no notes isn't cut short" with scenarios {
+  with_tool(() => {
+    numbers = List.filled_by(1000, at => 1 + Int(at))
+    write_file("pairs", "nest,neighbor\n" + numbers.map(number => "{number},0\n").join(""))
+    expect check(["0,2026-11-01,0,0,clear"], "--neighbors pairs").stderr
+      == unvisited_warning(numbers)
+  })
+}
+
 test "both nests of a swap are revisited, and the biggest swap comes first" with scenarios {
   with_tool(() => {
     entries =
@@ -173,6 +203,8 @@ fn check_random_colony(seed: u64) -> Text {
     if entries[..at].find(entry) is some(first) { warnings.add(repeat_warning(at + 2, first + 2)) }
   }
 
+  unvisited = numbers.filter(number => not nests.any(nest => nest.number == number))
+  if has_list and not unvisited.is_empty() { warnings.add(unvisited_warning(unvisited)) }
   expect result.stderr == warnings
 
   // Even the shortest season that includes every entry changes nothing.
@@ -187,6 +219,11 @@ fn check_random_colony(seed: u64) -> Text {
 
 fn repeat_warning(line: Int, first: Int) -> Text {
   "nestcheck: warning: line {line} repeats line {first}, and both are counted\n"
+}
+
+fn unvisited_warning(numbers: [Int]) -> Text {
+  listed = numbers.map(number => "{number}").join(", ")
+  "nestcheck: warning: listed as neighbors, but with no notes: {listed}\n"
 }
 
 fn ranges_file(given: ranges.Ranges) -> Text {

@@ -41,3 +41,18 @@ pub fn parse(text: Str) -> List<Neighbors> {
 
   Set.of(pairs).keys().sorted_by(pair => (pair.lower, pair.higher))
 }
+
+// The nests that are in a pair and have no notes, so that their pairs can't be tried.
+pub fn without_notes(pairs: [Neighbors], nests: [Nest]) -> List<NestNumber> {
+  claim every number: NestNumber {
+    result.has(number)
+      == (pairs.any(pair => pair.lower == number or pair.higher == number)
+        and not nests.any(nest => nest.number == number))
+  }
+
+  claim result.strictly_sorted((one, next) => one < next)
+
+  noted = Set.of(nests.map(nest => nest.number))
+  listed = Set.of(pairs.flat_map(pair => [pair.lower, pair.higher]))
+  listed.difference(noted).keys().sorted()
+}
