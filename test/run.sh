@@ -35,5 +35,29 @@ if [ -w /dev/full ]; then
   expect_text err 'the report is incomplete'
 fi
 
+# A whole season that's pasted twice, with a list of neighbors for a far larger colony.
+awk 'BEGIN {
+  print "nest,date,eggs,chicks,view"
+  for (row = 0; row < 100000; row++) print row % 50000 ",2026-11-01,0,0,clear"
+}' > pasted
+awk 'BEGIN { print "nest,neighbor"; for (nest = 1; nest < 100000; nest++) print nest ",0" }' > pairs
+expect_exit 0 "$PROGRAM" pasted --ranges ranges --neighbors pairs
+expect_text out 'Checked 100,000 entries for 50,000 nests'
+awk 'BEGIN {
+  for (line = 50002; line <= 100001; line++) {
+    print "nestcheck: warning: line " line " repeats line " line - 50000 ", and both are counted"
+  }
+  printf "nestcheck: warning: listed as neighbors, but with no notes: 50000"
+  for (nest = 50001; nest < 100000; nest++) printf ", %d", nest
+  print ""
+}' | cmp - err
+
+# Warnings that can't be written change nothing.
+if [ -w /dev/full ]; then
+  mv out report
+  expect_exit 0 sh -c '"$PROGRAM" pasted --ranges ranges --neighbors pairs 2> /dev/full'
+  cmp report out
+fi
+
 expect_exit 0 "$PROGRAM" --help
 expect_text out usage
