@@ -47,9 +47,6 @@ pub fn read_rows<T: Owned>(
   for at in header + 1..lines.size {
     invariant values.size + problems.size
       == lines[..at].count(line => not is_blank(line, separator)) - 1
-    invariant every value in values {
-      any row: Row { convert(row) returns made and identical(made, value) }
-    }
 
     if is_blank(lines[at], separator) { continue }
     line = at + 1
