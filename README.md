@@ -76,8 +76,8 @@ required column.
 ## Reading the report
 - A history has the fewest suspect entries that any could. Eggs and chicks may be lost, which isn't
   suspect in itself, but of two histories that fit equally well, the one with fewer setbacks wins.
-- A nest has one clutch. A replacement clutch shows up as suspect entries, and often as a swap too.
 - Its dates are the latest that suit it, and so are worded "by".
+- A nest has one clutch. A replacement clutch shows up as suspect entries, and often as a swap too.
 - When the notes can't say which entry is wrong, a suspect has a line "Or this is right, and the
   notes are wrong on…", with one alternative. It needs as many corrections as the proposed history,
   so one that names several entries also clears other suspects.
@@ -106,9 +106,12 @@ For any entries and ranges, once they've been read:
   printed, the verdict for the exit code is 0 exactly when every nest's notes could all be true. Then
   there are no swaps either.
 
-Three things about reading are proved too. Each line below a CSV file's header that isn't skipped as blank
-gives an entry, or the file is refused. Each entry is filed once, under its own nest, in order of
-date. And if the ranges that were read have a season, no entry outside it is reviewed.
+Parts of reading are proved too:
+- Each line below a CSV file's header that isn't skipped as blank gives an entry, or the file is
+  refused. Each entry is filed once, under its own nest, in order of date.
+- If the ranges that were read have a season, no entry outside it is reviewed.
+- The nests that are found to have no notes are exactly the listed ones that have none, each once and
+  in rising order. There's no warning of any kind if an input is refused.
 
 ## What's only tested
 - **The report's words,** except that a date is spelled as the right day. Tests read random reports
@@ -122,6 +125,8 @@ date. And if the ranges that were read have a season, no entry outside it is rev
   worse. Two mix-ups that only help when both are undone can be missed.
 - **The rest of reading:** the ranges, the separator, what a cell says, which lines are blank, and
   that each bad line is named.
+- **That a season accepts the entries inside it,** and then changes nothing in the report.
+- **The warnings:** which rows repeat, and that each warning is printed, in the right words.
 - **That the program ends, and without a panic.** Arithmetic and indexes are checked as it runs,
   wherever the compiler couldn't show them to be safe.
 
