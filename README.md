@@ -107,8 +107,8 @@ For any entries and ranges, once they've been read:
   there are no swaps either.
 
 Parts of reading are proved too:
-- Each line below a CSV file's header that isn't skipped as blank gives an entry, or the file is
-  refused. Each entry is filed once, under its own nest, in order of date.
+- A CSV file gives as many entries as it has lines below its header, leaving out those skipped as
+  blank, or else it's refused. Each entry is filed once, under its own nest, in order of date.
 - If the ranges that were read have a season, no entry outside it is reviewed.
 - The nests that are found to have no notes are exactly the listed ones that have none, each once and
   in rising order. There's no warning of any kind if an input is refused.
