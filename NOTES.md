@@ -1,15 +1,18 @@
 # Notes
 
 ## Open questions about the spec
-- **Does a lone CR inside quotes end a line?** Only LF and CR LF count toward line numbers, but
-  editors show a lone CR as a break, and a row could hide behind one. So that line is refused, as a
-  remark of several lines is.
+- **Should one clutch beat two when swaps tie, as it does when histories do?** The ticket doesn't
+  say. Of two swaps that leave as many contradictions, the one with fewer replacements is suggested.
+- **May an egg that nobody saw stretch the time to a replacement?** One entry is enough for a first
+  clutch to count as seen. So where no clear view rules it out, a history may give that clutch one
+  more egg, which is lost late enough for `relaying`.
 
 ## Rules that must always hold
 1. Every chick comes from exactly one earlier egg, and every proposed history keeps to the team's
    ranges.
-2. No possible history needs fewer corrections than the proposed one. So a nest whose notes could all
-   be true has no suspects, and is only to be looked at again if it's in a swap.
+2. No possible history, of one clutch or two, needs fewer corrections than the proposed one. So a
+   nest whose notes could all be true has no suspects, and is only to be looked at again if it's in
+   a swap.
 3. An entry is called suspect exactly when it doesn't fit the proposed history.
 4. An obscured view sets only a minimum count, and never proves a loss.
 5. A swap is suggested only between neighbors, and only if it reduces the two nests' combined
@@ -20,6 +23,10 @@
    the listed suspects, and every swap that was found is listed.
 8. When a season is given, no report rests on an entry outside it.
 9. Neither a warning nor a season that includes every entry changes the report or the exit code.
+10. A replacement is proposed only after a first clutch that was seen and wholly lost, and a clear
+    view of the empty nest. Obscured views alone never prove that loss.
+11. Adding `relaying` never gives a nest more suspects, and changes its history only if it gives
+    fewer.
 
 ## Other rules
 - One correction is one entry, whether one of its counts is wrong or both, and by however much. A
@@ -29,12 +36,17 @@
 - An egg may be lost at any time, or stay unhatched for good. It's never suspect for being overdue.
 - A chick that's gone before the shortest time for leaving was lost. After that, it left. It can't
   come back, or stay past the longest time.
-- A setback is an egg that never hatches or a chick that's lost. After corrections and setbacks, ties
-  go to fewer eggs, and then to later dates.
+- A setback is an egg that never hatches or a chick that's lost. After corrections, one clutch beats
+  two. Then ties go to fewer setbacks, to fewer eggs and to later dates, over both clutches.
+- A loss is dated to a clear view that isn't suspect. One before a replacement is dated earlier if
+  `relaying` requires that, or if the chick would by then have been old enough to leave.
+- The line between two clutches names the earliest view of the empty nest, and of several that day,
+  the lowest line.
 - The notes may start or stop at any point in a nest's season. What comes after the last entry that
   fits is worded as due.
 - A count above the clutch is suspect. A negative or missing count is refused, but for a blank in an
   obscured view. One unreadable line means no report.
+- A lone CR inside quotes is refused, as a remark of several lines is.
 - Every bad line is reported, unless the header itself is bad. Blank rows of any length are skipped.
 - A line that's dated outside the season is refused for that, whatever else its cells say.
 - Rows are compared as they were typed, but for quotes and spaces around a cell. So `01` doesn't
@@ -43,7 +55,8 @@
 - A column that's read can't be named twice. Others can.
 - A swap exchanges all of the two nests' entries on some of the days that both were visited. It's
   built from runs of such days, the most helpful first, so other combinations may be missed. Ties go
-  to fewer setbacks, and then to fewer days.
+  to fewer replacements, then to fewer setbacks, and then to fewer days.
+- After a swap, a replacement has to be borne out by the entries that its nest then has.
 - A swap gives way to a shorter one that does as well, if that has just one or two days, the same
   days but for one, or all the other days. Other shorter ones may be missed.
 - Each pair of neighbors gets at most one swap, judged on the notes as written, so a nest may be in
