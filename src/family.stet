@@ -1,8 +1,8 @@
-// A family is many histories at once. They have the same eggs with the same fates, and each event
+// A family is many clutches at once. They have the same eggs with the same fates, and each event
 // may fall on any day of a window. The search rules out whole families without listing them.
 part proofs/family
 
-import ./history { Day, Egg, Fate, History, dawn, forever }
+import ./history { Clutch, Day, Egg, Fate, dawn, forever }
 import ./notes { Visit }
 import ./ranges { Ranges }
 
@@ -19,14 +19,14 @@ data Gap { least: Day, most: Int }
 
 const any_day = Window { first: dawn, last: forever }
 
-// Whether the history is a member. Only members that are possible matter.
-pub spec fn Family.holds(self, history: History) -> Bool {
-  @eggs.size == history.eggs.size and @begins(history)
+// Whether the clutch is a member. Only members that are possible matter.
+pub spec fn Family.holds(self, clutch: Clutch) -> Bool {
+  @eggs.size == clutch.eggs.size and @begins(clutch)
 }
 
-// Whether the history is a member, but for any later eggs.
-pub spec fn Family.begins(self, history: History) -> Bool {
-  @eggs.size <= history.eggs.size and every i in 0..@eggs.size { @eggs[i].holds(history.eggs[i]) }
+// Whether the clutch is a member, but for any later eggs.
+pub spec fn Family.begins(self, clutch: Clutch) -> Bool {
+  @eggs.size <= clutch.eggs.size and every i in 0..@eggs.size { @eggs[i].holds(clutch.eggs[i]) }
 }
 
 pub spec fn Outline.holds(self, egg: Egg) -> Bool {
@@ -63,8 +63,8 @@ pub fn Family.with_egg(self, fate: Fate, ranges: Ranges) -> Family {
   Family { eggs: @eggs + [Outline { fate, laid, opened: any_day, gone: any_day }] }
 }
 
-// The history in which everything happens as late as it can. It's possible if the family is tight.
-pub fn Family.latest(self) -> History { History { eggs: @eggs.map(egg => egg.latest()) } }
+// The clutch in which everything happens as late as it can. It's possible if the family is tight.
+pub fn Family.latest(self) -> Clutch { Clutch { eggs: @eggs.map(egg => egg.latest()) } }
 
 pub fn Outline.latest(self) -> Egg {
   Egg { fate: @fate, laid: @laid.last, opened: @opened.last, gone: @gone.last }
@@ -74,7 +74,7 @@ pub fn Family.setbacks(self) -> Size { @eggs.count(egg => egg.fate != :fledges) 
 
 // Tightening
 
-// Drops the days that the ranges rule out. Returns none if no history is left.
+// Drops the days that the ranges rule out. Returns none if no clutch is left.
 pub fn Family.tightened(take self, ranges: Ranges) -> Family? {
   claim if result is some(tight) and (old self).is_allowed(ranges) {
     tight.is_allowed(ranges) and tight.latest().is_possible(ranges)
@@ -99,9 +99,9 @@ pub fn Family.tightened(take self, ranges: Ranges) -> Family? {
 }
 
 spec fn loses_nothing(eggs: [Outline], loose: Family, ranges: Ranges) -> Bool {
-  every history: History {
-    if history.is_possible(ranges) and loose.holds(history) {
-      every i in 0..eggs.size { i < history.eggs.size and eggs[i].holds(history.eggs[i]) }
+  every clutch: Clutch {
+    if clutch.is_possible(ranges) and loose.holds(clutch) {
+      every i in 0..eggs.size { i < clutch.eggs.size and eggs[i].holds(clutch.eggs[i]) }
     }
   }
 }
@@ -160,12 +160,12 @@ fn time_as_chick(fate: Fate, ranges: Ranges) -> Gap {
 
 // Comparing with the notes
 
-// How many entries fit no history in the family. Each of them needs at least this many corrections.
+// How many entries fit no clutch in the family. Each of them needs at least this many corrections.
 pub fn Family.sure_corrections(self, visits: [Visit]) -> Size {
   visits.count(visit => not @may_fit(visit))
 }
 
-// This is only false if no history in the family fits.
+// This is only false if no clutch in the family fits.
 pub fn Family.may_fit(self, visit: Visit) -> Bool {
   day = visit.day
   has_enough = visit.eggs <= @eggs.count(egg => egg.may_be_egg_on(day))
@@ -198,8 +198,8 @@ pub fn Family.split(self, day: Day) -> (Family, Family)? {
   }
 
   claim if result is some((early, late)) {
-    every history: History {
-      if @holds(history) { early.holds(history) or late.holds(history) }
+    every clutch: Clutch {
+      if @holds(clutch) { early.holds(clutch) or late.holds(clutch) }
     }
   }
 

@@ -23,11 +23,7 @@ test "a chick can't die young if it may leave after a day" {
   expect family_of([:dies], Ranges { ..usual, leaving: Span { least: 1, most: 5 } }) is none
 }
 
-test "the latest history of a tight family is possible" (
-  ranges: Ranges,
-  first: Fate,
-  second: Fate,
-) {
+test "the latest clutch of a tight family is possible" (ranges: Ranges, first: Fate, second: Fate) {
   family = family_of([first, second].first_items(ranges.clutch), ranges) else return
   expect family.latest().is_possible(ranges)
 }

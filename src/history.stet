@@ -19,14 +19,16 @@ pub type Fate =
 pub data Egg { fate: Fate, laid: Day, opened: Day, gone: Day }
 
 // The eggs are in the order that they were laid.
-pub data History { eggs: List<Egg> }
+pub data Clutch { eggs: List<Egg> }
+
+pub data History { first: Clutch }
 
 pub fn Egg.is_egg_on(self, day: Int) -> Bool { @laid <= day < @opened }
 pub fn Egg.is_chick_on(self, day: Int) -> Bool { @opened <= day < @gone }
 pub fn Egg.is_lost(self) -> Bool { @fate != :fledges and @gone < forever }
 
-pub fn History.eggs_on(self, day: Int) -> Size { @eggs.count(egg => egg.is_egg_on(day)) }
-pub fn History.chicks_on(self, day: Int) -> Size { @eggs.count(egg => egg.is_chick_on(day)) }
+pub fn Clutch.eggs_on(self, day: Int) -> Size { @eggs.count(egg => egg.is_egg_on(day)) }
+pub fn Clutch.chicks_on(self, day: Int) -> Size { @eggs.count(egg => egg.is_chick_on(day)) }
 
 pub fn Egg.is_possible(self, ranges: Ranges) -> Bool {
   hatches_on_time = ranges.incubation.least <= @opened - @laid <= ranges.incubation.most
@@ -38,7 +40,7 @@ pub fn Egg.is_possible(self, ranges: Ranges) -> Bool {
   }
 }
 
-pub fn History.is_possible(self, ranges: Ranges) -> Bool {
+pub fn Clutch.is_possible(self, ranges: Ranges) -> Bool {
   @eggs.size <= ranges.clutch
     and @starts_in_season(ranges)
     and @eggs.all(egg => egg.is_possible(ranges))
@@ -47,19 +49,39 @@ pub fn History.is_possible(self, ranges: Ranges) -> Bool {
     }
 }
 
-fn History.starts_in_season(self, ranges: Ranges) -> Bool {
+fn Clutch.starts_in_season(self, ranges: Ranges) -> Bool {
   season = ranges.first_egg else return true
   egg = @eggs.first() else return true
   season.first <= egg.laid <= season.last
 }
 
-pub fn History.fits(self, visit: Visit) -> Bool {
-  eggs = @eggs_on(visit.day)
-  chicks = @chicks_on(visit.day)
+fn agrees(visit: Visit, eggs: Int, chicks: Int) -> Bool {
   match visit.view {
     :clear => visit.eggs == eggs and visit.chicks == chicks
     :obscured => visit.eggs <= eggs and visit.chicks <= chicks
   }
+}
+
+// Whether the entry is right, if the nest holds only this clutch.
+pub fn Clutch.fits(self, visit: Visit) -> Bool {
+  agrees(visit, @eggs_on(visit.day), @chicks_on(visit.day))
+}
+
+pub fn Clutch.corrections(self, visits: [Visit]) -> Size { visits.count(visit => not @fits(visit)) }
+
+// How many eggs never become a chick that leaves.
+pub fn Clutch.setbacks(self) -> Size { @eggs.count(egg => egg.fate != :fledges) }
+
+// Histories
+
+pub fn History.eggs_on(self, day: Int) -> Size { @first.eggs_on(day) }
+pub fn History.chicks_on(self, day: Int) -> Size { @first.chicks_on(day) }
+pub fn History.setbacks(self) -> Size { @first.setbacks() }
+
+pub fn History.is_possible(self, ranges: Ranges) -> Bool { @first.is_possible(ranges) }
+
+pub fn History.fits(self, visit: Visit) -> Bool {
+  agrees(visit, @eggs_on(visit.day), @chicks_on(visit.day))
 }
 
 // How many entries would have to be wrong for this history to be true.
@@ -67,15 +89,12 @@ pub fn History.corrections(self, visits: [Visit]) -> Size {
   visits.count(visit => not @fits(visit))
 }
 
-// How many eggs never become a chick that leaves.
-pub fn History.setbacks(self) -> Size { @eggs.count(egg => egg.fate != :fledges) }
-
 // In a possible history, each chick was its own egg a full incubation earlier. So there are never
 // more chicks than eggs that were laid in time, and no egg is counted again as a chick.
 pub proof fn each_chick_comes_from_one_egg(history: History, ranges: Ranges, day: Day) {
   require history.is_possible(ranges)
 
-  claim every egg in history.eggs {
+  claim every egg in history.first.eggs {
     if egg.is_chick_on(day) {
       egg.is_egg_on(egg.laid)
         and egg.laid + ranges.incubation.least <= day
@@ -83,8 +102,9 @@ pub proof fn each_chick_comes_from_one_egg(history: History, ranges: Ranges, day
     }
   }
 
-  claim history.chicks_on(day) <= history.eggs.count(egg => egg.laid < day)
-  claim history.eggs_on(day) + history.chicks_on(day) <= history.eggs.count(egg => egg.laid <= day)
+  claim history.chicks_on(day) <= history.first.eggs.count(egg => egg.laid < day)
+  claim history.eggs_on(day) + history.chicks_on(day)
+    <= history.first.eggs.count(egg => egg.laid <= day)
   claim history.eggs_on(day) + history.chicks_on(day) <= ranges.clutch
 }
 

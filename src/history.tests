@@ -6,7 +6,7 @@ fn life(fate: Fate, laid: Day, incubation: Int, stay: Int) -> Egg {
 }
 
 fn laid_on(days: [Day]) -> History {
-  History { eggs: days.map(day => life(:fledges, day, 30, 50)) }
+  History { first: Clutch { eggs: days.map(day => life(:fledges, day, 30, 50)) } }
 }
 
 test "a life keeps to the ranges, whose ends are included" {

@@ -3,7 +3,7 @@ import time
 
 // A bird lays at most one egg a day, and neither incubation nor a chick's stay can take no time.
 pub type Days = u16 where it >= 1
-pub type Clutch = u8 where it >= 1
+pub type ClutchSize = u8 where it >= 1
 
 // Both ends of a span or a season are included.
 pub data Span { least: Days, most: Days } where least <= most
@@ -16,10 +16,10 @@ pub fn Season.text(self) -> Text {
 }
 
 pub data Ranges {
-  clutch: Clutch,    // The most eggs that are laid in one nest.
-  laying: Span,      // From one egg to the next.
-  incubation: Span,  // From laying to hatching.
-  leaving: Span,     // From hatching to leaving the nest.
+  clutch: ClutchSize,  // The most eggs that are laid in one nest.
+  laying: Span,        // From one egg to the next.
+  incubation: Span,    // From laying to hatching.
+  leaving: Span,       // From hatching to leaving the nest.
   first_egg: Season? = none,
   season: Season? = none,  // Limits the entries' dates, and not a history's.
 }
@@ -76,8 +76,8 @@ fn required(lines: Map<Setting, Line>, setting: Setting) -> Line {
     else fail BadRanges { message: "a line such as \"{setting.example}\" is missing" }
 }
 
-fn Line.clutch(self) -> Clutch {
-  if @values is [word] and word.to_int() is some(number) and Clutch.of(number) is some(clutch) {
+fn Line.clutch(self) -> ClutchSize {
+  if @values is [word] and word.to_int() is some(number) and ClutchSize.of(number) is some(clutch) {
     return clutch
   }
 

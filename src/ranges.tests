@@ -19,7 +19,7 @@ test "settings come in any order and case, with comments and a byte-order mark" 
   }
 }
 
-test "any ranges read back" (clutch: Clutch, laying: Span, incubation: Span, leaving: Span) {
+test "any ranges read back" (clutch: ClutchSize, laying: Span, incubation: Span, leaving: Span) {
   text = "clutch {clutch}\nlaying {laying.least} to {laying.most}\n"
     + "incubation {incubation.least} to {incubation.most}\n"
     + "leaving {leaving.least} to {leaving.most}"

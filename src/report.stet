@@ -69,12 +69,12 @@ fn contents(eggs: Int, chicks: Int) -> Text {
 
 fn history_lines(finding: Finding) -> List<Text> {
   heading = "Nest {finding.nest.number}"
-  if finding.history.eggs.is_empty() { return ["{heading}: no eggs"] }
+  if finding.history.first.eggs.is_empty() { return ["{heading}: no eggs"] }
 
   last_trusted = finding.nest.visits.last_where(visit => finding.history.fits(visit))
     else panic("a history only has eggs if an entry that fits it calls for them")
   var lines: List<Text> = [heading]
-  for index, egg in finding.history.eggs {
+  for index, egg in finding.history.first.eggs {
     lines.push("  Egg {index + 1}: {life(egg, last_trusted.day)}")
   }
 

@@ -9,7 +9,9 @@ fn suspect_days(visits: [Visit], ranges: Ranges = usual) -> List<Int> {
   visits.filter(visit => not history.fits(visit)).map(visit => Int(visit.day))
 }
 
-fn fates(visits: [Visit]) -> List<Fate> { best_history(visits, usual).eggs.map(egg => egg.fate) }
+fn fates(visits: [Visit]) -> List<Fate> {
+  best_history(visits, usual).first.eggs.map(egg => egg.fate)
+}
 
 fn check_against_model(seed: u64, clutch: Int) {
   var rng = random.new(seed)
@@ -18,7 +20,7 @@ fn check_against_model(seed: u64, clutch: Int) {
   history = best_history(visits, ranges)
   expect history.is_possible(ranges)
   expect (Int(history.corrections(visits)), Int(history.setbacks())) == model.fewest(visits, ranges)
-  for egg in history.eggs {
+  for egg in history.first.eggs {
     if egg.fate == :fledges or egg.gone == forever { continue }
     expect visits.any(
       visit => visit.day == egg.gone and visit.view == :clear and history.fits(visit)
@@ -50,7 +52,7 @@ test "an ordinary season needs no corrections" {
     clear(92, 0, 1),
     clear(100, 0, 0),
   ]
-  expect best_history(visits, usual).eggs == [
+  expect best_history(visits, usual).first.eggs == [
     Egg { fate: :fledges, laid: 3, opened: 36, gone: 92 },
     Egg { fate: :fledges, laid: 6, opened: 39, gone: 99 },
   ]
@@ -90,12 +92,13 @@ test "an obscured view hides eggs, but its count is still a minimum" {
 
 test "a loss waits for the clear view that shows it" {
   visits = [clear(0, 0, 0), clear(3, 1, 0), obscured(6, 0, 0), obscured(9, 0, 0), clear(12, 0, 0)]
-  expect best_history(visits, usual).eggs == [Egg { fate: :fails, laid: 3, opened: 12, gone: 12 }]
+  expect best_history(visits, usual).first.eggs
+    == [Egg { fate: :fails, laid: 3, opened: 12, gone: 12 }]
 }
 
 test "an overdue egg that's then hidden isn't lost" {
   visits = [clear(0, 1, 0), clear(50, 1, 0), obscured(53, 0, 0)]
-  expect best_history(visits, usual).eggs
+  expect best_history(visits, usual).first.eggs
     == [Egg { fate: :fails, laid: 0, opened: forever, gone: forever }]
 }
 

@@ -1,33 +1,28 @@
 // Why a family's sure corrections are a floor for each of its members, and why doubt can be split.
 part of family
 
-pub proof fn members_cost_no_less(
-  family: Family,
-  history: History,
-  visits: [Visit],
-  ranges: Ranges,
-) {
-  require family.holds(history) and history.is_possible(ranges)
+pub proof fn members_cost_no_less(family: Family, clutch: Clutch, visits: [Visit], ranges: Ranges) {
+  require family.holds(clutch) and clutch.is_possible(ranges)
 
-  claim family.sure_corrections(visits) <= history.corrections(visits)
+  claim family.sure_corrections(visits) <= clutch.corrections(visits)
 
   prove every visit in visits {
-    if history.fits(visit) { family.may_fit(visit) }
+    if clutch.fits(visit) { family.may_fit(visit) }
   } by {
-    may_fit_members(family, history, visit, ranges)
+    may_fit_members(family, clutch, visit, ranges)
   }
 }
 
-proof fn may_fit_members(family: Family, history: History, visit: Visit, ranges: Ranges) {
-  require family.holds(history) and history.is_possible(ranges) and history.fits(visit)
+proof fn may_fit_members(family: Family, clutch: Clutch, visit: Visit, ranges: Ranges) {
+  require family.holds(clutch) and clutch.is_possible(ranges) and clutch.fits(visit)
 
   claim family.may_fit(visit)
 
   day = visit.day
 
-  // The history has no more eggs than the family may have.
+  // The clutch has no more eggs than the family may have.
   counts_side_by_side(
-    history.eggs,
+    clutch.eggs,
     family.eggs,
     egg => egg.is_egg_on(day),
     egg => egg.may_be_egg_on(day),
@@ -35,7 +30,7 @@ proof fn may_fit_members(family: Family, history: History, visit: Visit, ranges:
 
   // Nor more chicks.
   counts_side_by_side(
-    history.eggs,
+    clutch.eggs,
     family.eggs,
     egg => egg.is_chick_on(day),
     egg => egg.may_be_chick_on(day),
@@ -44,7 +39,7 @@ proof fn may_fit_members(family: Family, history: History, visit: Visit, ranges:
   // It has at least the eggs that the family must have.
   counts_side_by_side(
     family.eggs,
-    history.eggs,
+    clutch.eggs,
     egg => egg.must_be_egg_on(day),
     egg => egg.is_egg_on(day),
   )
@@ -52,14 +47,14 @@ proof fn may_fit_members(family: Family, history: History, visit: Visit, ranges:
   // And at least the chicks.
   counts_side_by_side(
     family.eggs,
-    history.eggs,
+    clutch.eggs,
     egg => egg.must_be_chick_on(day),
     egg => egg.is_chick_on(day),
   )
 }
 
-// If no event is in doubt on a visit's day, the whole family agrees with its latest history there.
-pub proof fn doubt_can_be_split(family: Family, latest: History, visit: Visit, ranges: Ranges) {
+// If no event is in doubt on a visit's day, the whole family agrees with its latest clutch there.
+pub proof fn doubt_can_be_split(family: Family, latest: Clutch, visit: Visit, ranges: Ranges) {
   require latest.eggs == family.eggs.map(egg => egg.latest()) and latest.is_possible(ranges)
   require family.may_fit(visit) and not latest.fits(visit)
 

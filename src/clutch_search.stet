@@ -1,0 +1,145 @@
+// Finds a nest's most plausible clutch, by branch and bound over families of clutches.
+part proofs/clutch_search
+
+import ./family { Family, counts_side_by_side, doubt_can_be_split, members_cost_no_less }
+import ./history { Clutch, Egg }
+import ./notes { Visit }
+import ./ranges { Ranges }
+
+// Fewer corrections always win. Fewer setbacks break a tie, then fewer eggs, and then later days.
+// The last is what keeps an egg or a chick in the nest until a clear view shows that it's gone.
+pub data Cost { corrections: Size, setbacks: Size, eggs: Size, earliness: i128 }
+
+Cost is Ordered
+
+pub fn cost_of(clutch: Clutch, visits: [Visit]) -> Cost {
+  Cost {
+    corrections: clutch.corrections(visits),
+    setbacks: clutch.setbacks(),
+    eggs: clutch.eggs.size,
+    earliness: clutch.eggs.sum(egg => earliness(egg)),
+  }
+}
+
+fn earliness(egg: Egg) -> i128 { -(egg.laid + egg.opened + egg.gone) }
+
+pub spec fn is_best(clutch: Clutch, visits: [Visit], ranges: Ranges) -> Bool {
+  clutch.is_possible(ranges) and every rival: Clutch {
+    if rival.is_possible(ranges) { cost_of(clutch, visits) <= cost_of(rival, visits) }
+  }
+}
+
+pub fn best_clutch(visits: [Visit], ranges: Ranges) -> Clutch {
+  claim is_best(result, visits, ranges)
+
+  // Most nests need few corrections or none, and a low limit rules out the most.
+  var limit: Size = 1
+  loop {
+    if best_below(visits, ranges, limit) is some(clutch) { return clutch }
+    limit *= 2
+  }
+}
+
+// Returns the best clutch, if it needs fewer than `limit` corrections.
+pub fn best_below(visits: [Visit], ranges: Ranges, limit: Size) -> Clutch? {
+  claim if result is some(clutch) {
+    is_best(clutch, visits, ranges) and clutch.corrections(visits) < limit
+  }
+
+  claim if result is none {
+    every rival: Clutch {
+      if rival.is_possible(ranges) { rival.corrections(visits) >= limit }
+    }
+  }
+
+  var best = Best {
+    clutch: none,
+    to_beat: Cost { corrections: limit, setbacks: 0, eggs: 0, earliness: 0 },
+  }
+
+  best.try_clutches(Family { eggs: [] }, visits, ranges)
+  best.clutch
+}
+
+type Best { clutch: Clutch?, to_beat: Cost }
+
+// The cost to beat only falls, and only to that of a possible clutch, which is then kept.
+spec fn Best.follows(self, earlier: Best, visits: [Visit], ranges: Ranges) -> Bool {
+  self == earlier
+    or @to_beat < earlier.to_beat
+      and @clutch is some(clutch)
+      and clutch.is_possible(ranges)
+      and @to_beat == cost_of(clutch, visits)
+}
+
+// Searches this family, and each that adds eggs to it.
+fn Best.try_clutches(edit self, family: Family, visits: [Visit], ranges: Ranges) {
+  proved require family.is_allowed(ranges)
+  claim @follows(old self, visits, ranges)
+  claim every rival: Clutch {
+    if rival.is_possible(ranges) and family.begins(rival) { @to_beat <= cost_of(rival, visits) }
+  }
+
+  prove every rival: Clutch {
+    if rival.is_possible(ranges) and family.begins(rival) {
+      bound(family, []) <= cost_of(rival, visits)
+    }
+  } by {
+    bound_holds_with_more_eggs(family, rival, visits, ranges)
+  }
+
+  if not (bound(family, []) < @to_beat) { return }
+  @try_family(family, visits, ranges)
+  if family.eggs.size >= ranges.clutch { return }
+  @try_clutches(family.with_egg(:fledges, ranges), visits, ranges)
+  @try_clutches(family.with_egg(:dies, ranges), visits, ranges)
+  @try_clutches(family.with_egg(:fails, ranges), visits, ranges)
+}
+
+fn Best.try_family(edit self, take loose: Family, visits: [Visit], ranges: Ranges) {
+  proved require loose.is_allowed(ranges)
+  claim @follows(old self, visits, ranges)
+  claim every rival: Clutch {
+    if rival.is_possible(ranges) and (old loose).holds(rival) { @to_beat <= cost_of(rival, visits) }
+  }
+
+  family = loose.tightened(ranges) else return
+  floor = bound(family, visits)
+  prove every rival: Clutch {
+    if rival.is_possible(ranges) and family.holds(rival) { floor <= cost_of(rival, visits) }
+  } by {
+    bound_holds(family, rival, visits, ranges)
+  }
+
+  if not (floor < @to_beat) { return }
+
+  latest = family.latest()
+  in_doubt = visits.filter(visit => not latest.fits(visit) and family.may_fit(visit))
+  if in_doubt.is_empty() {
+    prove latest.corrections(visits) <= floor.corrections
+    prove latest.setbacks() == floor.setbacks
+    prove cost_of(latest, visits) <= floor
+    @to_beat = cost_of(latest, visits)
+    @clutch = latest
+    return
+  }
+
+  middle = in_doubt[in_doubt.size / 2]
+  halves = family.split(middle.day)
+
+  // So no notes can reach the panic.
+  prove halves is not none by { doubt_can_be_split(family, latest, middle, ranges) }
+  (early, late) = halves else panic("clutches that differ on a day have an event in doubt")
+  @try_family(late, visits, ranges)
+  @try_family(early, visits, ranges)
+}
+
+// No clutch in the family costs less than this.
+fn bound(family: Family, visits: [Visit]) -> Cost {
+  Cost {
+    corrections: family.sure_corrections(visits),
+    setbacks: family.setbacks(),
+    eggs: family.eggs.size,
+    earliness: family.eggs.sum(egg => earliness(egg.latest())),
+  }
+}
