@@ -6,9 +6,16 @@ import ./history { Clutch, Egg }
 import ./notes { Visit }
 import ./ranges { Ranges }
 
-// Fewer corrections always win. Fewer setbacks break a tie, then fewer eggs, and then later days.
-// The last is what keeps an egg or a chick in the nest until a clear view shows that it's gone.
-pub data Cost { corrections: Size, setbacks: Size, eggs: Size, earliness: i128 }
+// Fewer corrections always win. One clutch then beats two, and after that come fewer setbacks,
+// fewer eggs and later days. The last is what keeps an egg or a chick in the nest until a clear
+// view shows that it's gone.
+pub data Cost {
+  corrections: Size,
+  replacements: Size = 0,
+  setbacks: Size,
+  eggs: Size,
+  earliness: i128,
+}
 
 Cost is Ordered
 
@@ -17,10 +24,11 @@ pub fn cost_of(clutch: Clutch, visits: [Visit]) -> Cost {
     corrections: clutch.corrections(visits),
     setbacks: clutch.setbacks(),
     eggs: clutch.eggs.size,
-    earliness: clutch.eggs.sum(egg => earliness(egg)),
+    earliness: earliness_of(clutch),
   }
 }
 
+pub fn earliness_of(clutch: Clutch) -> i128 { clutch.eggs.sum(egg => earliness(egg)) }
 fn earliness(egg: Egg) -> i128 { -(egg.laid + egg.opened + egg.gone) }
 
 pub spec fn is_best(clutch: Clutch, visits: [Visit], ranges: Ranges) -> Bool {

@@ -52,7 +52,7 @@ pub spec fn is_alternative(
   history: History,
   ranges: Ranges,
 ) -> Bool {
-  other.is_possible(ranges)
+  other.is_possible(ranges, visits)
     and other.fits(suspect)
     and other.corrections(visits) <= history.corrections(visits)
 }
@@ -60,7 +60,7 @@ pub spec fn is_alternative(
 pub spec fn could_be_true(nest: Nest, ranges: Ranges) -> Bool {
   opaque
   any truth: History {
-    truth.is_possible(ranges) and nest.visits.all(visit => truth.fits(visit))
+    truth.is_possible(ranges, nest.visits) and nest.visits.all(visit => truth.fits(visit))
   }
 }
 
@@ -70,7 +70,7 @@ pub fn examine(nest: Nest, ranges: Ranges) -> Finding {
 
   // Notes that could all be true are never called suspect.
   claim every truth: History {
-    if truth.is_possible(ranges) and nest.visits.all(visit => truth.fits(visit)) {
+    if truth.is_possible(ranges, nest.visits) and nest.visits.all(visit => truth.fits(visit)) {
       result.suspects.is_empty()
     }
   }

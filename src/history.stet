@@ -21,7 +21,8 @@ pub data Egg { fate: Fate, laid: Day, opened: Day, gone: Day }
 // The eggs are in the order that they were laid.
 pub data Clutch { eggs: List<Egg> }
 
-pub data History { first: Clutch }
+// The replacement has no eggs unless the pair laid again.
+pub data History { first: Clutch, replacement: Clutch = Clutch { eggs: [] } }
 
 pub fn Egg.is_egg_on(self, day: Int) -> Bool { @laid <= day < @opened }
 pub fn Egg.is_chick_on(self, day: Int) -> Bool { @opened <= day < @gone }
@@ -72,13 +73,60 @@ pub fn Clutch.corrections(self, visits: [Visit]) -> Size { visits.count(visit =>
 // How many eggs never become a chick that leaves.
 pub fn Clutch.setbacks(self) -> Size { @eggs.count(egg => egg.fate != :fledges) }
 
+// Every egg was lost by this day, or hatched and its chick was.
+pub fn Clutch.is_lost_by(self, day: Int) -> Bool {
+  @eggs.all(egg => egg.is_lost() and egg.gone <= day)
+}
+
+// The whole clutch was lost, and its last loss was on one of these days.
+pub fn Clutch.is_lost_between(self, first: Int, last: Int) -> Bool {
+  @is_lost_by(last) and @eggs.any(egg => egg.gone >= first)
+}
+
 // Histories
 
-pub fn History.eggs_on(self, day: Int) -> Size { @first.eggs_on(day) }
-pub fn History.chicks_on(self, day: Int) -> Size { @first.chicks_on(day) }
-pub fn History.setbacks(self) -> Size { @first.setbacks() }
+pub spec fn History.eggs(self) -> [Egg] { @first.eggs + @replacement.eggs }
+pub fn History.has_replacement(self) -> Bool { not @replacement.eggs.is_empty() }
 
-pub fn History.is_possible(self, ranges: Ranges) -> Bool { @first.is_possible(ranges) }
+pub fn History.eggs_on(self, day: Int) -> Int { @first.eggs_on(day) + @replacement.eggs_on(day) }
+
+pub fn History.chicks_on(self, day: Int) -> Int {
+  @first.chicks_on(day) + @replacement.chicks_on(day)
+}
+
+pub fn History.setbacks(self) -> Size { @first.setbacks() + @replacement.setbacks() }
+
+// The history keeps to the ranges, and these entries bear out any replacement.
+pub spec fn History.is_possible(self, ranges: Ranges, entries: [Visit]) -> Bool {
+  @keeps_to(ranges)
+    and if @has_replacement() {
+      entries.any(visit => @is_first_clutch_seen(visit))
+        and entries.any(visit => @is_seen_empty(visit))
+    }
+}
+
+pub fn History.keeps_to(self, ranges: Ranges) -> Bool {
+  @first.is_possible(ranges)
+    and @replacement.is_possible(Ranges { ..ranges, first_egg: none })
+    and @lays_again_on_time(ranges)
+}
+
+pub fn History.lays_again_on_time(self, ranges: Ranges) -> Bool {
+  egg = @replacement.eggs.first() else return true
+  relaying = ranges.relaying else return false
+  @first.is_lost_between(egg.laid - relaying.most, egg.laid - relaying.least)
+}
+
+// The entry fits, and notes an egg or a chick of the first clutch.
+pub fn History.is_first_clutch_seen(self, visit: Visit) -> Bool {
+  @fits(visit) and visit.notes_egg_or_chick() and not @first.is_lost_by(visit.day)
+}
+
+// The entry is a clear view of the empty nest, between the two clutches.
+pub fn History.is_seen_empty(self, visit: Visit) -> Bool {
+  egg = @replacement.eggs.first() else return false
+  visit.shows_empty_nest() and @first.is_lost_by(visit.day) and visit.day < egg.laid
+}
 
 pub fn History.fits(self, visit: Visit) -> Bool {
   agrees(visit, @eggs_on(visit.day), @chicks_on(visit.day))
@@ -92,9 +140,9 @@ pub fn History.corrections(self, visits: [Visit]) -> Size {
 // In a possible history, each chick was its own egg a full incubation earlier. So there are never
 // more chicks than eggs that were laid in time, and no egg is counted again as a chick.
 pub proof fn each_chick_comes_from_one_egg(history: History, ranges: Ranges, day: Day) {
-  require history.is_possible(ranges)
+  require history.keeps_to(ranges)
 
-  claim every egg in history.first.eggs {
+  claim every egg in history.eggs() {
     if egg.is_chick_on(day) {
       egg.is_egg_on(egg.laid)
         and egg.laid + ranges.incubation.least <= day
@@ -102,9 +150,9 @@ pub proof fn each_chick_comes_from_one_egg(history: History, ranges: Ranges, day
     }
   }
 
-  claim history.chicks_on(day) <= history.first.eggs.count(egg => egg.laid < day)
+  claim history.chicks_on(day) <= history.eggs().count(egg => egg.laid < day)
   claim history.eggs_on(day) + history.chicks_on(day)
-    <= history.first.eggs.count(egg => egg.laid <= day)
+    <= history.eggs().count(egg => egg.laid <= day)
   claim history.eggs_on(day) + history.chicks_on(day) <= ranges.clutch
 }
 

@@ -13,6 +13,9 @@ pub type View = clear | obscured
 // One entry in the notes. `line` is its line in the file.
 pub data Visit { line: Size, day: time.DayNumber, eggs: Count, chicks: Count, view: View }
 
+pub fn Visit.notes_egg_or_chick(self) -> Bool { @eggs > 0 or @chicks > 0 }
+pub fn Visit.shows_empty_nest(self) -> Bool { @view == :clear and not @notes_egg_or_chick() }
+
 pub data Nest { number: NestNumber, visits: List<Visit> }
 
 // A line whose cells all equal those of an earlier one. `first` is the earliest of those.

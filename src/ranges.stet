@@ -16,10 +16,11 @@ pub fn Season.text(self) -> Text {
 }
 
 pub data Ranges {
-  clutch: ClutchSize,  // The most eggs that are laid in one nest.
-  laying: Span,        // From one egg to the next.
-  incubation: Span,    // From laying to hatching.
-  leaving: Span,       // From hatching to leaving the nest.
+  clutch: ClutchSize,      // The most eggs that are laid in one clutch.
+  laying: Span,            // From one egg to the next.
+  incubation: Span,        // From laying to hatching.
+  leaving: Span,           // From hatching to leaving the nest.
+  relaying: Span? = none,  // From a clutch's last loss to its replacement's first egg.
   first_egg: Season? = none,
   season: Season? = none,  // Limits the entries' dates, and not a history's.
 }

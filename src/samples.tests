@@ -9,6 +9,8 @@ pub const usual = Ranges {
   leaving: Span { least: 50, most: 60 },
 }
 
+pub const relaying = Ranges { ..usual, relaying: Span { least: 10, most: 20 } }
+
 // A visit's line is its day here, so that it's easy to recognize.
 pub fn clear(day: u16, eggs: u8, chicks: u8) -> Visit {
   Visit { line: day, day, eggs, chicks, view: :clear }

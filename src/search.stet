@@ -1,18 +1,24 @@
 // Finds a nest's most plausible history.
 part proofs/search
 
-import ./clutch_search { Cost }
+import ./clutch_search { Cost, earliness_of }
 import ./history { Clutch, Egg, History }
 import ./notes { Visit }
 import ./ranges { Ranges }
 
 pub fn cost_of(history: History, visits: [Visit]) -> Cost {
-  clutch_search.cost_of(history.first, visits)
+  Cost {
+    corrections: history.corrections(visits),
+    replacements: Int(history.has_replacement()),
+    setbacks: history.setbacks(),
+    eggs: history.first.eggs.size + history.replacement.eggs.size,
+    earliness: earliness_of(history.first) + earliness_of(history.replacement),
+  }
 }
 
 pub spec fn is_best(history: History, visits: [Visit], ranges: Ranges) -> Bool {
-  history.is_possible(ranges) and every rival: History {
-    if rival.is_possible(ranges) { cost_of(history, visits) <= cost_of(rival, visits) }
+  history.is_possible(ranges, visits) and every rival: History {
+    if rival.is_possible(ranges, visits) { cost_of(history, visits) <= cost_of(rival, visits) }
   }
 }
 
@@ -26,7 +32,7 @@ pub spec fn is_seen_missing(egg: Egg, history: History, visits: [Visit]) -> Bool
 pub fn best_history(visits: [Visit], ranges: Ranges) -> History {
   claim is_best(result, visits, ranges)
   claim every rival: History {
-    if rival.is_possible(ranges) { result.corrections(visits) <= rival.corrections(visits) }
+    if rival.is_possible(ranges, visits) { result.corrections(visits) <= rival.corrections(visits) }
   }
 
   // An obscured view never proves a loss.
@@ -60,7 +66,7 @@ pub fn best_below(visits: [Visit], ranges: Ranges, limit: Size) -> History? {
 
   claim if result is none {
     every rival: History {
-      if rival.is_possible(ranges) { rival.corrections(visits) >= limit }
+      if rival.is_possible(ranges, visits) { rival.corrections(visits) >= limit }
     }
   }
 

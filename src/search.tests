@@ -18,7 +18,7 @@ fn check_against_model(seed: u64, clutch: Int) {
   ranges = model.small_ranges(edit rng, clutch)
   visits = model.random_visits(edit rng, clutch)
   history = best_history(visits, ranges)
-  expect history.is_possible(ranges)
+  expect history.keeps_to(ranges)
   expect (Int(history.corrections(visits)), Int(history.setbacks())) == model.fewest(visits, ranges)
   for egg in history.first.eggs {
     if egg.fate == :fledges or egg.gone == forever { continue }

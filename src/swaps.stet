@@ -36,15 +36,16 @@ pub spec fn is_fewest(
 ) -> Bool {
   is_enough = any one: History {
     any other: History {
-      one.is_possible(ranges)
-        and other.is_possible(ranges)
+      one.is_possible(ranges, entries(first, second, days))
+        and other.is_possible(ranges, entries(second, first, days))
         and total == misfits(one, first, second, days) + misfits(other, second, first, days)
     }
   }
 
   is_needed = every one: History {
     every other: History {
-      if one.is_possible(ranges) and other.is_possible(ranges) {
+      if one.is_possible(ranges, entries(first, second, days))
+          and other.is_possible(ranges, entries(second, first, days)) {
         total <= misfits(one, first, second, days) + misfits(other, second, first, days)
       }
     }
@@ -54,6 +55,10 @@ pub spec fn is_fewest(
 }
 
 // A nest answers for its neighbor's entries on the swapped days, and for its own on the rest.
+pub spec fn entries(own: [Visit], neighbors: [Visit], days: [Int]) -> [Visit] {
+  own.filter(visit => not days.has(visit.day)) + neighbors.filter(visit => days.has(visit.day))
+}
+
 pub spec fn misfits(history: History, own: [Visit], neighbors: [Visit], days: [Int]) -> Int {
   own.count(visit => not days.has(visit.day) and not history.fits(visit))
     + neighbors.count(visit => days.has(visit.day) and not history.fits(visit))

@@ -13,7 +13,7 @@ proof fn losses_wait_for_a_clear_view(history: History, at: Int, visits: [Visit]
   if not is_seen_missing(egg, history, visits) {
     later = a_day_later(egg, ranges)
     rival = History { first: Clutch { eggs: history.first.eggs.with_item_at(at, later) } }
-    prove rival.is_possible(ranges)
+    prove rival.is_possible(ranges, visits)
     prove every visit in visits {
       if history.fits(visit) { rival.fits(visit) }
     } by {
@@ -41,6 +41,6 @@ proof fn eggs_need_an_entry(history: History, visits: [Visit], ranges: Ranges) {
   claim history.first.eggs.is_empty() or visits.any(visit => history.fits(visit))
 
   empty = History { first: Clutch { eggs: [] } }
-  prove empty.is_possible(ranges)
+  prove empty.is_possible(ranges, visits)
   prove cost_of(history, visits) <= cost_of(empty, visits)
 }
