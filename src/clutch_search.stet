@@ -2,7 +2,7 @@
 part proofs/clutch_search
 
 import ./family { Family, counts_side_by_side, doubt_can_be_split, members_cost_no_less }
-import ./history { Clutch, Egg }
+import ./history { Clutch, Egg, Loss }
 import ./notes { Visit }
 import ./ranges { Ranges }
 
@@ -31,14 +31,19 @@ pub fn cost_of(clutch: Clutch, visits: [Visit]) -> Cost {
 pub fn earliness_of(clutch: Clutch) -> i128 { clutch.eggs.sum(egg => earliness(egg)) }
 fn earliness(egg: Egg) -> i128 { -(egg.laid + egg.opened + egg.gone) }
 
-pub spec fn is_best(clutch: Clutch, visits: [Visit], ranges: Ranges) -> Bool {
-  clutch.is_possible(ranges) and every rival: Clutch {
-    if rival.is_possible(ranges) { cost_of(clutch, visits) <= cost_of(rival, visits) }
+// Whether the clutch is among those that are being searched.
+pub spec fn qualifies(clutch: Clutch, ranges: Ranges, loss: Loss?) -> Bool {
+  clutch.is_possible(ranges) and if loss is some(needed) { clutch.meets(needed) }
+}
+
+pub spec fn is_best(clutch: Clutch, visits: [Visit], ranges: Ranges, loss: Loss?) -> Bool {
+  qualifies(clutch, ranges, loss) and every rival: Clutch {
+    if qualifies(rival, ranges, loss) { cost_of(clutch, visits) <= cost_of(rival, visits) }
   }
 }
 
 pub fn best_clutch(visits: [Visit], ranges: Ranges) -> Clutch {
-  claim is_best(result, visits, ranges)
+  claim is_best(result, visits, ranges, none)
 
   // Most nests need few corrections or none, and a low limit rules out the most.
   var limit: Size = 1
@@ -48,15 +53,16 @@ pub fn best_clutch(visits: [Visit], ranges: Ranges) -> Clutch {
   }
 }
 
-// Returns the best clutch, if it needs fewer than `limit` corrections.
-pub fn best_below(visits: [Visit], ranges: Ranges, limit: Size) -> Clutch? {
+// Returns the best clutch, of those that meet any `loss`, if it needs fewer than `limit`
+// corrections.
+pub fn best_below(visits: [Visit], ranges: Ranges, limit: Size, loss: Loss? = none) -> Clutch? {
   claim if result is some(clutch) {
-    is_best(clutch, visits, ranges) and clutch.corrections(visits) < limit
+    is_best(clutch, visits, ranges, loss) and clutch.corrections(visits) < limit
   }
 
   claim if result is none {
     every rival: Clutch {
-      if rival.is_possible(ranges) { rival.corrections(visits) >= limit }
+      if qualifies(rival, ranges, loss) { rival.corrections(visits) >= limit }
     }
   }
 
@@ -65,27 +71,29 @@ pub fn best_below(visits: [Visit], ranges: Ranges, limit: Size) -> Clutch? {
     to_beat: Cost { corrections: limit, setbacks: 0, eggs: 0, earliness: 0 },
   }
 
-  best.try_clutches(Family { eggs: [] }, visits, ranges)
+  best.try_clutches(Family { eggs: [] }, visits, ranges, loss)
   best.clutch
 }
 
 type Best { clutch: Clutch?, to_beat: Cost }
 
-// The cost to beat only falls, and only to that of a possible clutch, which is then kept.
-spec fn Best.follows(self, earlier: Best, visits: [Visit], ranges: Ranges) -> Bool {
+// The cost to beat only falls, and only to that of a clutch that qualifies, which is then kept.
+spec fn Best.follows(self, earlier: Best, visits: [Visit], ranges: Ranges, loss: Loss?) -> Bool {
   self == earlier
     or @to_beat < earlier.to_beat
       and @clutch is some(clutch)
-      and clutch.is_possible(ranges)
+      and qualifies(clutch, ranges, loss)
       and @to_beat == cost_of(clutch, visits)
 }
 
 // Searches this family, and each that adds eggs to it.
-fn Best.try_clutches(edit self, family: Family, visits: [Visit], ranges: Ranges) {
+fn Best.try_clutches(edit self, family: Family, visits: [Visit], ranges: Ranges, loss: Loss?) {
   proved require family.is_allowed(ranges)
-  claim @follows(old self, visits, ranges)
+  claim @follows(old self, visits, ranges, loss)
   claim every rival: Clutch {
-    if rival.is_possible(ranges) and family.begins(rival) { @to_beat <= cost_of(rival, visits) }
+    if qualifies(rival, ranges, loss) and family.begins(rival) {
+      @to_beat <= cost_of(rival, visits)
+    }
   }
 
   prove every rival: Clutch {
@@ -97,21 +105,23 @@ fn Best.try_clutches(edit self, family: Family, visits: [Visit], ranges: Ranges)
   }
 
   if not (bound(family, []) < @to_beat) { return }
-  @try_family(family, visits, ranges)
+  @try_family(family, visits, ranges, loss)
   if family.eggs.size >= ranges.clutch { return }
-  @try_clutches(family.with_egg(:fledges, ranges), visits, ranges)
-  @try_clutches(family.with_egg(:dies, ranges), visits, ranges)
-  @try_clutches(family.with_egg(:fails, ranges), visits, ranges)
+  @try_clutches(family.with_egg(:fledges, ranges), visits, ranges, loss)
+  @try_clutches(family.with_egg(:dies, ranges), visits, ranges, loss)
+  @try_clutches(family.with_egg(:fails, ranges), visits, ranges, loss)
 }
 
-fn Best.try_family(edit self, take loose: Family, visits: [Visit], ranges: Ranges) {
+fn Best.try_family(edit self, take loose: Family, visits: [Visit], ranges: Ranges, loss: Loss?) {
   proved require loose.is_allowed(ranges)
-  claim @follows(old self, visits, ranges)
+  claim @follows(old self, visits, ranges, loss)
   claim every rival: Clutch {
-    if rival.is_possible(ranges) and (old loose).holds(rival) { @to_beat <= cost_of(rival, visits) }
+    if qualifies(rival, ranges, loss) and (old loose).holds(rival) {
+      @to_beat <= cost_of(rival, visits)
+    }
   }
 
-  family = loose.tightened(ranges) else return
+  family = narrowed(loose, ranges, loss) else return
   floor = bound(family, visits)
   prove every rival: Clutch {
     if rival.is_possible(ranges) and family.holds(rival) { floor <= cost_of(rival, visits) }
@@ -122,7 +132,7 @@ fn Best.try_family(edit self, take loose: Family, visits: [Visit], ranges: Range
   if not (floor < @to_beat) { return }
 
   latest = family.latest()
-  in_doubt = visits.filter(visit => not latest.fits(visit) and family.may_fit(visit))
+  in_doubt = doubts(family, latest, visits, loss)
   if in_doubt.is_empty() {
     prove latest.corrections(visits) <= floor.corrections
     prove latest.setbacks() == floor.setbacks
@@ -138,8 +148,25 @@ fn Best.try_family(edit self, take loose: Family, visits: [Visit], ranges: Range
   // So no notes can reach the panic.
   prove halves is not none by { doubt_can_be_split(family, latest, middle, ranges) }
   (early, late) = halves else panic("clutches that differ on a day have an event in doubt")
-  @try_family(late, visits, ranges)
-  @try_family(early, visits, ranges)
+  @try_family(late, visits, ranges, loss)
+  @try_family(early, visits, ranges, loss)
+}
+
+// Drops clutches that can't qualify. Returns none if there are no others.
+fn narrowed(take loose: Family, ranges: Ranges, loss: Loss?) -> Family? {
+  needed = loss else return loose.tightened(ranges)
+  family = try (try loose.lost_by(needed.last)).tightened(ranges)
+  if family.may_meet(needed) { family } else { none }
+}
+
+// The entries that the latest clutch doesn't fit, and that another in the family might gain by.
+fn doubts(family: Family, latest: Clutch, visits: [Visit], loss: Loss?) -> List<Visit> {
+  misfits = visits.filter(visit => not latest.fits(visit) and family.may_fit(visit))
+  if misfits.is_empty() and loss is some(needed) and not latest.meets(needed) {
+    return needed.sightings.filter(visit => family.may_fit(visit))
+  }
+
+  misfits
 }
 
 // No clutch in the family costs less than this.

@@ -2,7 +2,7 @@
 // may fall on any day of a window. The search rules out whole families without listing them.
 part proofs/family
 
-import ./history { Clutch, Day, Egg, Fate, dawn, forever }
+import ./history { Clutch, Day, Egg, Fate, Loss, dawn, forever }
 import ./notes { Visit }
 import ./ranges { Ranges }
 
@@ -73,6 +73,16 @@ pub fn Outline.latest(self) -> Egg {
 pub fn Family.setbacks(self) -> Size { @eggs.count(egg => egg.fate != :fledges) }
 
 // Tightening
+
+// Keeps the clutches that are wholly lost by this day. Returns none if there are none.
+pub fn Family.lost_by(self, day: Day) -> Family? {
+  if @eggs.any(egg => egg.fate == :fledges or egg.gone.first > day) { return none }
+  Family { eggs: @eggs.map(egg => egg.gone_by(day)) }
+}
+
+fn Outline.gone_by(self, day: Day) -> Outline {
+  Outline { ..self, gone: Window { first: @gone.first, last: min(@gone.last, day) } }
+}
 
 // Drops the days that the ranges rule out. Returns none if no clutch is left.
 pub fn Family.tightened(take self, ranges: Ranges) -> Family? {
@@ -176,6 +186,11 @@ pub fn Family.may_fit(self, visit: Visit) -> Bool {
       and visit.eggs >= @eggs.count(egg => egg.must_be_egg_on(day))
       and visit.chicks >= @eggs.count(egg => egg.must_be_chick_on(day))
   }
+}
+
+// This is only false if no clutch in the family meets the loss.
+pub fn Family.may_meet(self, loss: Loss) -> Bool {
+  @eggs.any(egg => egg.gone.last >= loss.first) and loss.sightings.any(visit => @may_fit(visit))
 }
 
 fn Outline.must_be_egg_on(self, day: Int) -> Bool { @laid.last <= day < @opened.first }

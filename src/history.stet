@@ -83,6 +83,14 @@ pub fn Clutch.is_lost_between(self, first: Int, last: Int) -> Bool {
   @is_lost_by(last) and @eggs.any(egg => egg.gone >= first)
 }
 
+// What a first clutch needs, to be replaced on certain days. It's wholly lost, its last loss is
+// from `first` to `last`, and it fits one of the sightings.
+pub data Loss { first: Day, last: Day, sightings: List<Visit> }
+
+pub fn Clutch.meets(self, loss: Loss) -> Bool {
+  @is_lost_between(loss.first, loss.last) and loss.sightings.any(visit => @fits(visit))
+}
+
 // Histories
 
 pub spec fn History.eggs(self) -> [Egg] { @first.eggs + @replacement.eggs }
