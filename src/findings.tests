@@ -6,6 +6,13 @@ fn suspects_among(visits: [Visit]) -> List<Suspect> {
   examine(Nest { number: 1, visits }, usual).suspects
 }
 
+fn random_nest(seed: u64, may_lay_again: Bool) -> (List<Visit>, Ranges) {
+  var rng = random.new(seed)
+  ranges = model.small_ranges(edit rng, 2)
+  if not may_lay_again { return (model.random_visits(edit rng, 2), ranges) }
+  (model.relaying_visits(edit rng, 2), model.with_relaying(edit rng, ranges))
+}
+
 test "an entry that the others outvote has no rivals" {
   visits = [clear(0, 2, 0), clear(5, 2, 0), clear(10, 0, 0), clear(15, 2, 0), clear(20, 2, 0)]
   expect suspects_among(visits) == [Suspect { visit: clear(10, 0, 0), rivals: [] }]
@@ -16,11 +23,12 @@ test "when either of two entries could be wrong, both are named" {
   expect suspects_among(visits) == [Suspect { visit: clear(10, 0, 0), rivals: [clear(15, 2, 0)] }]
 }
 
-test "a suspect has rivals exactly when the model can trust it at no cost" (seed: u64) {
+test "a suspect has rivals exactly when the model can trust it at no cost" (
+  seed: u64,
+  may_lay_again: Bool,
+) {
   set_time_limit(120s)
-  var rng = random.new(seed)
-  ranges = model.small_ranges(edit rng, 2)
-  visits = model.random_visits(edit rng, 2)
+  (visits, ranges) = random_nest(seed, may_lay_again)
   suspects = examine(Nest { number: 1, visits }, ranges).suspects
   expect suspects.size == model.fewest(visits, ranges).0
   for suspect in suspects {
@@ -42,10 +50,8 @@ test "when two entries contradict two others, both of those are rivals" {
 }
 
 // Returns how many alternatives there were to check.
-fn check_alternatives(seed: u64) -> Int {
-  var rng = random.new(seed)
-  ranges = model.small_ranges(edit rng, 2)
-  visits = model.random_visits(edit rng, 2)
+fn check_alternatives(seed: u64, may_lay_again: Bool) -> Int {
+  (visits, ranges) = random_nest(seed, may_lay_again)
   suspects = examine(Nest { number: 1, visits }, ranges).suspects
   doubted = suspects.map(suspect => suspect.visit)
   contested = suspects.filter(suspect => not suspect.rivals.is_empty())
@@ -58,14 +64,18 @@ fn check_alternatives(seed: u64) -> Int {
   contested.size
 }
 
-test "by the model, correcting the rivals in place of a suspect costs no more" (seed: u64) {
+test "by the model, correcting the rivals in place of a suspect costs no more" (
+  seed: u64,
+  may_lay_again: Bool,
+) {
   set_time_limit(120s)
-  _ = check_alternatives(seed)
+  _ = check_alternatives(seed, may_lay_again)
 }
 
 test "the model accepts the alternatives in many fixed cases" {
   set_time_limit(120s)
+  may_lay_again = each(false, true)
   var checked = 0
-  for seed in 0..300 { checked += check_alternatives(u64(seed)) }
+  for seed in 0..300 { checked += check_alternatives(u64(seed), may_lay_again) }
   expect checked > 100
 }

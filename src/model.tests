@@ -18,6 +18,10 @@ pub fn small_ranges(edit rng: random.Rng, clutch: Int) -> Ranges {
   }
 }
 
+pub fn with_relaying(edit rng: random.Rng, ranges: Ranges) -> Ranges {
+  Ranges { ..ranges, relaying: small_span(edit rng) }
+}
+
 fn small_span(edit rng: random.Rng) -> Span {
   least = 1 + rng.below(3)
   Span { least: u16(least), most: u16(min(least + rng.below(2), 3)) }
@@ -35,6 +39,23 @@ pub fn random_visits(edit rng: random.Rng, clutch: Int) -> List<Visit> {
       chicks: rng.below(clutch + 1 - eggs) + Int(rng.chance(0.05)),
       view: if rng.chance(0.3) { :obscured } else { :clear },
     })
+  }
+
+  visits
+}
+
+// Notes of a nest that's in use, then empty and then in use again, with a few random entries.
+pub fn relaying_visits(edit rng: random.Rng, clutch: Int) -> List<Visit> {
+  lost = 1 + rng.below(3)
+  laid_again = lost + 1 + rng.below(3)
+  has_chicks = rng.chance(0.3)
+  var visits = random_visits(edit rng, clutch).filter(_ => rng.chance(0.3))
+  for day in 0..=last_visit {
+    if rng.chance(0.25) { continue }
+    count = if lost <= day < laid_again { 0 } else { 1 + rng.below(clutch) }
+    chicks = if has_chicks and day < lost { count } else { 0 }
+    view = if rng.chance(0.2) { View.obscured } else { View.clear }
+    visits.push(Visit { line: 100 + day, day, eggs: count - chicks, chicks, view })
   }
 
   visits
@@ -64,8 +85,9 @@ pub fn true_visits(edit rng: random.Rng, ranges: Ranges) -> List<Visit> {
   visits
 }
 
-// Returns the fewest corrections, and then the fewest setbacks, of any history.
-pub fn fewest(visits: [Visit], ranges: Ranges) -> (Int, Int) {
+// Returns the fewest corrections, then the fewest replacements and then the fewest setbacks, of any
+// history.
+pub fn fewest(visits: [Visit], ranges: Ranges) -> (Int, Int, Int) {
   // A clutch that starts before day -12 has nothing left by day 0 but eggs that never hatch.
   (first, last) = if ranges.first_egg is some(season) {
     (Int(season.first), Int(season.last))
@@ -74,25 +96,34 @@ pub fn fewest(visits: [Visit], ranges: Ranges) -> (Int, Int) {
   }
 
   var lives = List<Life>()
-  fewest_from(edit lives, first, last, visits, ranges)
+  fewest_from(edit lives, 0, first, last, visits, ranges)
 }
 
-// Tries these lives as they are, and with each next egg that's laid from `first` to `last`.
+// Tries these lives as they are, and with each next egg that's laid from `first` to `last`. The
+// first `replaced` of them are a clutch that's been replaced.
 fn fewest_from(
   edit lives: List<Life>,
+  replaced: Int,
   first: Int,
   last: Int,
   visits: [Visit],
   ranges: Ranges,
-) -> (Int, Int) {
-  var best: (Int, Int) =
-    (visits.count(visit => is_wrong(visit, lives)), lives.count(life => life.is_setback))
-  if lives.size == ranges.clutch { return best }
+) -> (Int, Int, Int) {
+  var best = cost(lives, replaced, visits)
+  if replaced == 0 and ranges.relaying is some(span) and last_loss(lives, visits) is some(lost) {
+    for laid in lost + span.least..=lost + span.most {
+      if empty_views(visits, lost, laid).is_empty() { continue }
+      best = min(best, fewest_from(edit lives, lives.size, laid, laid, visits, ranges))
+    }
+  }
+
+  if lives.size - replaced == ranges.clutch { return best }
   for laid in first..=last {
     for life in lives_from(laid, ranges) {
       lives.push(life)
       found = fewest_from(
         edit lives,
+        replaced,
         laid + ranges.laying.least,
         laid + ranges.laying.most,
         visits,
@@ -104,6 +135,30 @@ fn fewest_from(
   }
 
   best
+}
+
+pub fn cost(lives: [Life], replaced: Int, visits: [Visit]) -> (Int, Int, Int) {
+  (
+    visits.count(visit => is_wrong(visit, lives)),
+    Int(0 < replaced < lives.size),
+    lives.count(life => life.is_setback),
+  )
+}
+
+// Returns the day of a first clutch's last loss, if it was seen and failed wholly.
+pub fn last_loss(lives: [Life], visits: [Visit]) -> Int? {
+  if not lives.all(life => life.is_setback) { return none }
+  if not visits.any(visit => visit.eggs + visit.chicks > 0 and not is_wrong(visit, lives)) {
+    return none
+  }
+
+  lives.map(life => life.gone).max()
+}
+
+pub fn empty_views(visits: [Visit], lost: Int, laid_again: Int) -> List<Visit> {
+  visits.filter(visit => {
+    visit.view == :clear and visit.eggs + visit.chicks == 0 and lost <= visit.day < laid_again
+  })
 }
 
 fn lives_from(laid: Int, ranges: Ranges) -> List<Life> {
@@ -156,11 +211,16 @@ pub fn swapped(first: [Visit], second: [Visit], days: [Int]) -> (List<Visit>, Li
   (one, other)
 }
 
-// Returns the two nests' combined corrections and setbacks.
-pub fn cost_if_swapped(first: [Visit], second: [Visit], days: [Int], ranges: Ranges) -> (Int, Int) {
+// Returns the two nests' combined corrections, replacements and setbacks.
+pub fn cost_if_swapped(
+  first: [Visit],
+  second: [Visit],
+  days: [Int],
+  ranges: Ranges,
+) -> (Int, Int, Int) {
   (one, other) = swapped(first, second, days)
   (own, neighbors) = (fewest(one, ranges), fewest(other, ranges))
-  (own.0 + neighbors.0, own.1 + neighbors.1)
+  (own.0 + neighbors.0, own.1 + neighbors.1, own.2 + neighbors.2)
 }
 
 pub fn fewest_if_swapped(first: [Visit], second: [Visit], days: [Int], ranges: Ranges) -> Int {

@@ -118,8 +118,7 @@ fn Report.read_nest(edit self, nest: Nest) -> Int {
   visits = nest.visits.sorted_by(visit => (visit.day, visit.line))
   lives = @read_history(nest)
   misfits = visits.filter(visit => model.is_wrong(visit, lives))
-  expect (Int(misfits.size), Int(lives.count(life => life.is_setback)))
-    == model.fewest(visits, @ranges)
+  expect model.cost(lives, 0, visits) == model.fewest(visits, @ranges)
   for visit in misfits {
     expect @suspects.next_after("Nest ") == "{nest.number}, {date_of(visit)}, line {visit.line}"
 

@@ -1,10 +1,11 @@
-// Finds a nest's most plausible history.
+// Finds a nest's most plausible history, of one clutch or two.
 part proofs/search
 
 import ./clutch_search { Cost, earliness_of }
 import ./history { Clutch, Egg, History }
 import ./notes { Visit }
 import ./ranges { Ranges }
+import ./relaying
 
 pub fn cost_of(history: History, visits: [Visit]) -> Cost {
   Cost {
@@ -47,7 +48,8 @@ pub fn best_history(visits: [Visit], ranges: Ranges) -> History {
   // No egg is made up for a nest that has no trusted entry. The report relies on there being one.
   claim result.first.eggs.is_empty() or visits.any(visit => result.fits(visit))
 
-  history = History { first: clutch_search.best_clutch(visits, ranges) }
+  single = best_of_one_clutch(visits, Ranges { ..ranges, relaying: none })
+  history = relaying.best_below(visits, ranges, single.corrections(visits), visits) else single
   prove every at, egg in history.first.eggs {
     if egg.is_lost() { is_seen_missing(egg, history, visits) }
   } by {
@@ -56,6 +58,10 @@ pub fn best_history(visits: [Visit], ranges: Ranges) -> History {
 
   proof eggs_need_an_entry(history, visits, ranges)
   history
+}
+
+fn best_of_one_clutch(visits: [Visit], ranges: Ranges) -> History {
+  History { first: clutch_search.best_clutch(visits, ranges) }
 }
 
 // Returns the best history, if it needs fewer than `limit` corrections.
@@ -70,5 +76,7 @@ pub fn best_below(visits: [Visit], ranges: Ranges, limit: Size) -> History? {
     }
   }
 
-  History { first: try clutch_search.best_below(visits, ranges, limit) }
+  single = clutch_search.best_below(visits, ranges, limit).map(first => History { first })
+  to_beat = single.map(history => history.corrections(visits)) else limit
+  relaying.best_below(visits, ranges, to_beat, visits) else single
 }

@@ -19,7 +19,8 @@ fn check_against_model(seed: u64, clutch: Int) {
   visits = model.random_visits(edit rng, clutch)
   history = best_history(visits, ranges)
   expect history.keeps_to(ranges)
-  expect (Int(history.corrections(visits)), Int(history.setbacks())) == model.fewest(visits, ranges)
+  expect (Int(history.corrections(visits)), 0, Int(history.setbacks()))
+    == model.fewest(visits, ranges)
   for egg in history.first.eggs {
     if egg.fate == :fledges or egg.gone == forever { continue }
     expect visits.any(
