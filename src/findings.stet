@@ -16,7 +16,7 @@ pub data Finding { nest: Nest, history: History, suspects: List<Suspect> }
 pub spec fn Finding.is_right_about(self, nest: Nest, ranges: Ranges) -> Bool {
   opaque
   @nest == nest
-    and search.is_best(@history, nest.visits, ranges)
+    and search.is_best(@history, nest.visits, ranges, nest.visits)
     and @suspects.map(suspect => suspect.visit)
       == nest.visits.filter(visit => not @history.fits(visit))
     and every suspect in @suspects {
@@ -83,13 +83,13 @@ pub fn examine(nest: Nest, ranges: Ranges) -> Finding {
 }
 
 fn rivals(suspect: Visit, visits: [Visit], history: History, ranges: Ranges) -> List<Visit> {
-  proved require search.is_best(history, visits, ranges)
+  proved require search.is_best(history, visits, ranges, visits)
   proved require visits.has(suspect) and not history.fits(suspect)
   claim are_right_rivals(result, suspect, visits, history, ranges)
 
   // With the suspect counted twice, only a history that fits it can do as well as the best one did.
   limit = history.corrections(visits) + 1
-  other = search.best_below(visits + [suspect], ranges, limit) else return []
+  other = search.best_below(visits + [suspect], ranges, limit, visits) else return []
   proof trades_one_misfit_for_another(history, other, suspect, visits)
   visits.filter(visit => history.fits(visit) and not other.fits(visit))
 }

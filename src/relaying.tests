@@ -15,8 +15,8 @@ fn check_against_model(seed: u64, clutch: Int) -> Bool {
   expect (Int(cost.corrections), Int(cost.replacements), Int(cost.setbacks))
     == model.fewest(visits, ranges)
 
-  expect search.best_below(visits, ranges, cost.corrections) is none
-  expect search.best_below(visits, ranges, cost.corrections + 1) == history
+  expect search.best_below(visits, ranges, cost.corrections, visits) is none
+  expect search.best_below(visits, ranges, cost.corrections + 1, visits) == history
 
   single = search.best_history(visits, without)
   if history.has_replacement() {

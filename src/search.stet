@@ -17,9 +17,11 @@ pub fn cost_of(history: History, visits: [Visit]) -> Cost {
   }
 }
 
-pub spec fn is_best(history: History, visits: [Visit], ranges: Ranges) -> Bool {
-  history.is_possible(ranges, visits) and every rival: History {
-    if rival.is_possible(ranges, visits) { cost_of(history, visits) <= cost_of(rival, visits) }
+// The corrections are to `visits`, while any replacement is borne out by `entries`. Those are the
+// same, unless a caller is weighing the entries in another way.
+pub spec fn is_best(history: History, visits: [Visit], ranges: Ranges, entries: [Visit]) -> Bool {
+  history.is_possible(ranges, entries) and every rival: History {
+    if rival.is_possible(ranges, entries) { cost_of(history, visits) <= cost_of(rival, visits) }
   }
 }
 
@@ -31,7 +33,7 @@ pub spec fn is_seen_missing(egg: Egg, history: History, visits: [Visit]) -> Bool
 }
 
 pub fn best_history(visits: [Visit], ranges: Ranges) -> History {
-  claim is_best(result, visits, ranges)
+  claim is_best(result, visits, ranges, visits)
   claim every rival: History {
     if rival.is_possible(ranges, visits) { result.corrections(visits) <= rival.corrections(visits) }
   }
@@ -65,18 +67,18 @@ fn best_of_one_clutch(visits: [Visit], ranges: Ranges) -> History {
 }
 
 // Returns the best history, if it needs fewer than `limit` corrections.
-pub fn best_below(visits: [Visit], ranges: Ranges, limit: Size) -> History? {
+pub fn best_below(visits: [Visit], ranges: Ranges, limit: Size, entries: [Visit]) -> History? {
   claim if result is some(history) {
-    is_best(history, visits, ranges) and history.corrections(visits) < limit
+    is_best(history, visits, ranges, entries) and history.corrections(visits) < limit
   }
 
   claim if result is none {
     every rival: History {
-      if rival.is_possible(ranges, visits) { rival.corrections(visits) >= limit }
+      if rival.is_possible(ranges, entries) { rival.corrections(visits) >= limit }
     }
   }
 
   single = clutch_search.best_below(visits, ranges, limit).map(first => History { first })
   to_beat = single.map(history => history.corrections(visits)) else limit
-  relaying.best_below(visits, ranges, to_beat, visits) else single
+  relaying.best_below(visits, ranges, to_beat, entries) else single
 }

@@ -110,6 +110,6 @@ test "an egg before the season is suspect" {
 
 test "a limit is exact" {
   visits = [clear(0, 9, 0), clear(1, 9, 0), clear(2, 1, 0)]
-  expect best_below(visits, usual, 2) is none
-  expect best_below(visits, usual, 3) is not none
+  expect best_below(visits, usual, 2, visits) is none
+  expect best_below(visits, usual, 3, visits) is not none
 }

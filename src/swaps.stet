@@ -92,18 +92,22 @@ fn Pair.contradictions(self) -> Size {
   first.corrections(@first) + second.corrections(@second)
 }
 
-// Of two swaps that leave as many contradictions, the likelier one needs fewer setbacks.
-data Score { contradictions: Size, setbacks: Size }
+// Of two swaps that leave as many contradictions, the likelier one needs fewer replacements, and
+// then fewer setbacks. That has to be the order that histories are chosen in, or `improve` has no
+// floor.
+data Score { contradictions: Size, replacements: Size, setbacks: Size }
 
 Score is Ordered
 
-// Returns none unless there are fewer than `limit` contradictions.
-fn Pair.score_below(self, limit: Size) -> Score? {
-  first = try search.best_below(@first, @ranges, limit)
+// Returns none unless there are fewer than `limit` contradictions. The `unsure` entries aren't
+// counted, but may bear out a replacement in either nest.
+fn Pair.score_below(self, limit: Size, unsure: [Visit] = []) -> Score? {
+  first = try search.best_below(@first, @ranges, limit, @first + unsure)
   in_first = first.corrections(@first)
-  second = try search.best_below(@second, @ranges, limit - in_first)
+  second = try search.best_below(@second, @ranges, limit - in_first, @second + unsure)
   Score {
     contradictions: in_first + second.corrections(@second),
+    replacements: Int(first.has_replacement()) + Int(second.has_replacement()),
     setbacks: first.setbacks() + second.setbacks(),
   }
 }
@@ -121,8 +125,10 @@ fn exchanged(own: [Visit], other: [Visit], days: [Int]) -> List<Visit> {
     history.corrections(result) == misfits(history, own, other, days)
   }
 
-  (outside(own, days) + other.filter(visit => days.has(visit.day))).sorted_by(visit => visit.day)
+  (outside(own, days) + on(other, days)).sorted_by(visit => visit.day)
 }
+
+fn on(visits: [Visit], days: [Int]) -> List<Visit> { visits.filter(visit => days.has(visit.day)) }
 
 fn outside(visits: [Visit], days: [Int]) -> List<Visit> {
   visits.filter(visit => not days.has(visit.day))
@@ -141,10 +147,10 @@ fn Pair.propose_days(self, before: Size) -> List<Int> {
   candidates = @swappable_days()
   if candidates.is_empty() { return [] }
 
-  var days = List<Int>(), score = Score { contradictions: before, setbacks: 0 }
+  var days = List<Int>(), score = Score { contradictions: before, replacements: 0, setbacks: 0 }
   while score.contradictions > 0 {
-    // With no setbacks and no days, this only gives way to a run with fewer contradictions.
-    to_beat = Choice { days: [], score: Score { ..score, setbacks: 0 } }
+    // With nothing else to better, this only gives way to a run with fewer contradictions.
+    to_beat = Choice { days: [], score: Score { ..score, replacements: 0, setbacks: 0 } }
     run = @swapped(days).best_choice(:run, candidates, to_beat)
     if run.days.is_empty() { break }
     days = candidates.filter(day => days.has(day) != run.days.has(day))
@@ -265,8 +271,8 @@ fn Pair.improve(
 ) {
   if starts.first > ends.last { return }
 
-  // Leaving out entries can't worsen a score. So without the days that only some of these choices
-  // have, one score is a floor for them all.
+  // Leaving out entries can't worsen a score, so long as they may still bear out a replacement. So
+  // without the days that only some of these choices have, one score is a floor for them all.
   (in_all, in_some) = shape.days(candidates, starts, ends)
   certain = Pair {
     first: outside(@first, in_some),
@@ -274,8 +280,9 @@ fn Pair.improve(
     ranges: @ranges,
   }
 
+  unsure = if @ranges.relaying is none { [] } else { on(@first, in_some) + on(@second, in_some) }
   limit = best.score.contradictions + Int(not best.days.is_empty())
-  floor = certain.swapped(in_all).score_below(limit) else return
+  floor = certain.swapped(in_all).score_below(limit, unsure) else return
   if (floor, max(in_all.size, 1)) >= (best.score, best.days.size) { return }
 
   if in_some.is_empty() {

@@ -1,6 +1,6 @@
 import random
 import ./model
-import ./samples { clear, obscured, usual }
+import ./samples { clear, obscured, relaying, usual }
 
 fn swap_of(first: [Visit], second: [Visit], ranges: Ranges = usual) -> Swap? {
   suggest(Nest { number: 1, visits: first }, Nest { number: 2, visits: second }, ranges)
@@ -65,10 +65,47 @@ test "only a day on which both nests were visited can be swapped" {
   expect swap_of(eggs([1, 1, 2, 1, 1]), [clear(5, 2, 0), clear(7, 2, 0)]) is none
 }
 
+// The first nest's chick is followed by an egg, but its one view of the empty nest is next door.
+test "a swap may bring a nest the view that its replacement needs" {
+  first = [clear(0, 0, 1), clear(3, 0, 1), obscured(6, 0, 0), clear(18, 1, 0), clear(21, 1, 0)]
+  second = [clear(6, 0, 0)]
+  expect swap_of(first, second, relaying)
+    == Swap { first: 1, second: 2, days: [6], before: 2, after: 0 }
+  expect swap_of(first, second, usual) is none
+}
+
+// Swapping day 6 would clear the second nest, and leave the first with no view of its loss.
+test "a swap can't count on a view that it gives away" {
+  first = [clear(0, 0, 1), clear(3, 0, 1), clear(6, 0, 0), clear(18, 1, 0), clear(21, 1, 0)]
+  second = [clear(4, 0, 0), obscured(6, 0, 1), clear(9, 0, 0)]
+  expect swap_of(first, second, relaying) is none
+}
+
 fn shared_days(first: [Visit], second: [Visit]) -> List<Int> {
   List
     .filled_by(8, day => Int(day))
     .filter(day => first.any(visit => visit.day == day) and second.any(visit => visit.day == day))
+}
+
+// Returns whether a swap was suggested.
+fn check_against_model(first: [Visit], second: [Visit], ranges: Ranges) -> Bool {
+  shared = shared_days(first, second)
+  suggested = swap_of(first, second, ranges)
+  var left = model.fewest_if_swapped(first, second, [], ranges)
+  if suggested is some(swap) {
+    expect swap.before == left and swap.after < left
+    expect swap.after == model.fewest_if_swapped(first, second, swap.days, ranges)
+    expect swap.days.all(day => shared.has(day))
+    left = swap.after
+  }
+
+  for start in 0..shared.size {
+    for end in start..shared.size {
+      expect model.fewest_if_swapped(first, second, shared[start..=end], ranges) >= left
+    }
+  }
+
+  suggested is not none
 }
 
 test "by the model, a swap helps as much as it says, and no run would help more" {
@@ -80,31 +117,38 @@ test "by the model, a swap helps as much as it says, and no run would help more"
     ranges = model.small_ranges(edit rng, clutch)
     first = model.random_visits(edit rng, clutch) + model.random_visits(edit rng, clutch)
     second = model.random_visits(edit rng, clutch) + model.random_visits(edit rng, clutch)
-    shared = shared_days(first, second)
-    var left = model.fewest_if_swapped(first, second, [], ranges)
-    if swap_of(first, second, ranges) is some(swap) {
-      expect swap.before == left and swap.after < left
-      expect swap.after == model.fewest_if_swapped(first, second, swap.days, ranges)
-      expect swap.days.all(day => shared.has(day))
-      left = swap.after
-      suggested += 1
-    }
-
-    for start in 0..shared.size {
-      for end in start..shared.size {
-        expect model.fewest_if_swapped(first, second, shared[start..=end], ranges) >= left
-      }
-    }
+    suggested += Int(check_against_model(first, second, ranges))
   }
 
   expect suggested > 50
 }
 
+test "by the model, the same holds where nests lay again" {
+  set_time_limit(120s)
+  var suggested = 0
+  for seed in 0..1000 {
+    var rng = random.new(seed)
+    clutch = if seed < 40 { 2 } else { 1 }
+    ranges = model.with_relaying(edit rng, model.small_ranges(edit rng, clutch))
+    (first, second) =
+      (model.relaying_visits(edit rng, clutch), model.relaying_visits(edit rng, clutch))
+    suggested += Int(check_against_model(first, second, ranges))
+  }
+
+  expect suggested > 100
+}
+
 // Mixes up two nests' true notes on random days. Returns how many days the suggested swap has.
-fn check_that_no_shorter_swap_would_do(seed: u64, clutch: Int) -> Int {
+fn check_that_no_shorter_swap_would_do(seed: u64, clutch: Int, may_lay_again: Bool = false) -> Int {
   var rng = random.new(seed)
-  ranges = model.small_ranges(edit rng, clutch)
-  (one, other) = (model.true_visits(edit rng, ranges), model.true_visits(edit rng, ranges))
+  var ranges = model.small_ranges(edit rng, clutch)
+  var one = model.true_visits(edit rng, ranges)
+  other = model.true_visits(edit rng, ranges)
+  if may_lay_again {
+    ranges = model.with_relaying(edit rng, ranges)
+    one = model.relaying_visits(edit rng, clutch)
+  }
+
   shared = shared_days(one, other)
   (first, second) = model.swapped(one, other, shared.filter(_ => rng.chance(0.5)))
   days = swap_of(first, second, ranges)?.days else return 0
@@ -125,9 +169,12 @@ fn check_that_no_shorter_swap_would_do(seed: u64, clutch: Int) -> Int {
   days.size
 }
 
-test "by the model, nobody is sent to check more days than would do" (seed: u64) {
+test "by the model, nobody is sent to check more days than would do" (
+  seed: u64,
+  may_lay_again: Bool,
+) {
   set_time_limit(120s)
-  _ = check_that_no_shorter_swap_would_do(seed, 1)
+  _ = check_that_no_shorter_swap_would_do(seed, 1, may_lay_again)
 }
 
 test "no shorter swap would do in many fixed cases, some with long swaps" {
@@ -137,6 +184,18 @@ test "no shorter swap would do in many fixed cases, some with long swaps" {
     if check_that_no_shorter_swap_would_do(u64(seed), if seed < 500 { 2 } else { 1 }) > 2 {
       long += 1
     }
+  }
+
+  expect long > 20
+}
+
+test "no shorter swap would do in many fixed cases where nests lay again" {
+  set_time_limit(120s)
+  var long = 0
+  for seed in 0..2000 {
+    long += Int(
+      check_that_no_shorter_swap_would_do(u64(seed), if seed < 100 { 2 } else { 1 }, true) > 2
+    )
   }
 
   expect long > 20

@@ -3,7 +3,7 @@ part of search
 
 // If no clear view showed the loss, then putting it off by a day would make a better history.
 proof fn losses_wait_for_a_clear_view(history: History, at: Int, visits: [Visit], ranges: Ranges) {
-  require is_best(history, visits, ranges)
+  require is_best(history, visits, ranges, visits)
     and 0 <= at < history.first.eggs.size
     and history.first.eggs[at].is_lost()
 
@@ -36,7 +36,7 @@ spec fn a_day_later(egg: Egg, ranges: Ranges) -> Egg {
 
 // An empty nest would do better than a history with eggs that fits no entry.
 proof fn eggs_need_an_entry(history: History, visits: [Visit], ranges: Ranges) {
-  require is_best(history, visits, ranges)
+  require is_best(history, visits, ranges, visits)
 
   claim history.first.eggs.is_empty() or visits.any(visit => history.fits(visit))
 
