@@ -32,6 +32,7 @@ table Setting | word: Str    | example: Str {
   leaving     | "leaving"    | "leaving 70 to 90"
   first_egg   | "first-egg"  | "first-egg 2026-10-20 to 2026-11-30"
   season      | "season"     | "season 2026-10-01 to 2027-04-30"
+  relaying    | "relaying"   | "relaying 10 to 20"
 }
 
 pub data BadRanges { message: Text }
@@ -46,6 +47,7 @@ pub fn parse(text: Str) -> Ranges {
     laying: required(lines, :laying).span(),
     incubation: required(lines, :incubation).span(),
     leaving: required(lines, :leaving).span(),
+    relaying: if lines.get(:relaying) is some(line) { line.span() } else { none },
     first_egg: if lines.get(:first_egg) is some(line) { line.season() } else { none },
     season: if lines.get(:season) is some(line) { line.season() } else { none },
   }

@@ -9,6 +9,7 @@ import ./swaps { Swap }
 pub fn write(review: Review) -> Text {
   [
     summary(review),
+    laid_again(review),
     section("Possible swaps", review.swaps.flat_map(swap => swap_lines(swap))),
     section("Suspect entries", review.findings.flat_map(finding => suspect_lines(finding))),
     section("Histories", review.findings.flat_map(finding => history_lines(finding))),
@@ -28,6 +29,13 @@ fn summary(review: Review) -> Text {
   "{checked}: {suspects.with_noun("suspect entry", "suspect entries")}, "
     + "{review.swaps.size.with_noun("possible swap")}.\n"
     + "Look again at {numbered("nest", review.nests_to_revisit())}.\n"
+}
+
+fn laid_again(review: Review) -> Text {
+  nests = review.findings
+    .filter(finding => finding.history.has_replacement())
+    .map(finding => Int(finding.nest.number))
+  if nests.is_empty() { "" } else { "Laid again at {numbered("nest", nests)}.\n" }
 }
 
 fn swap_lines(swap: Swap) -> List<Text> {
@@ -74,11 +82,19 @@ fn history_lines(finding: Finding) -> List<Text> {
   last_trusted = finding.nest.visits.last_where(visit => finding.history.fits(visit))
     else panic("a history only has eggs if an entry that fits it calls for them")
   var lines: List<Text> = [heading]
-  for index, egg in finding.history.first.eggs {
+  for index, egg in finding.history.first.eggs + finding.history.replacement.eggs {
+    if index == finding.history.first.eggs.size { lines.push("  {replacement_line(finding)}") }
     lines.push("  Egg {index + 1}: {life(egg, last_trusted.day)}")
   }
 
   lines
+}
+
+// The visits are in order of date and then of line, so this names the earliest view.
+fn replacement_line(finding: Finding) -> Text {
+  view = finding.nest.visits.first_where(visit => finding.history.is_seen_empty(visit))
+    else panic("a history only has a replacement if the nest was seen empty")
+  "Replacement clutch, after the nest was seen empty on {date(view.day)} (line {view.line})"
 }
 
 // Whatever comes after `today` is only a forecast.
