@@ -164,17 +164,24 @@ test "both nests of a swap are revisited, and the biggest swap comes first" with
 }
 
 // Runs main on a random colony in the model's small world, and returns the report.
-fn check_random_colony(seed: u64) -> Text {
+fn check_random_colony(seed: u64, may_lay_again: Bool = false) -> Text {
   var rng = random.new(seed)
   clutch = 1 + rng.below(2)
-  small = model.small_ranges(edit rng, clutch)
+  var small = model.small_ranges(edit rng, clutch)
+  if may_lay_again { small = model.with_relaying(edit rng, small) }
   write_file("ranges", ranges_file(small))
 
   // These numbers are in another order as text.
   numbers: List<Int> = [8, 9, 10, 1200]
   var rows = List<(Int, notes.Visit)>()
   for number in numbers {
-    for visit in model.random_visits(edit rng, clutch) { rows.push((number, visit)) }
+    visits = if may_lay_again and rng.chance(0.6) {
+      model.relaying_visits(edit rng, clutch)
+    } else {
+      model.random_visits(edit rng, clutch)
+    }
+
+    for visit in visits { rows.push((number, visit)) }
   }
 
   rng.shuffle(edit rows)
@@ -232,15 +239,16 @@ fn ranges_file(given: ranges.Ranges) -> Text {
     laying {given.laying.least} to {given.laying.most}
     incubation {given.incubation.least} to {given.incubation.most}
     leaving {given.leaving.least} to {given.leaving.most}
+    {given.relaying.map(span => "relaying {span.least} to {span.most}") else ""}
     {given.first_egg.map(days => "first-egg {date(days.first)} to {date(days.last)}") else ""}
     """
 }
 
 fn date(day: time.DayNumber) -> time.Date { time.Date.from_day_number(day) }
 
-test "all that a report says is true of the notes" (seed: u64) with scenarios {
+test "all that a report says is true of the notes" (seed: u64, may_lay_again: Bool) with scenarios {
   set_time_limit(120s)
-  with_tool(() => { _ = check_random_colony(seed) })
+  with_tool(() => { _ = check_random_colony(seed, may_lay_again) })
 }
 
 test "many fixed reports are true, and have every kind of sentence between them" with scenarios {
@@ -266,6 +274,20 @@ test "many fixed reports are true, and have every kind of sentence between them"
       "due to leave",
       "left by",
     ] {
+      expect reports.count(words) > 0
+    }
+  })
+}
+
+test "many fixed reports of nests that lay again are true" with scenarios {
+  set_time_limit(120s)
+  with_tool(() => {
+    var reports = ""
+    for seed in 0..150 {
+      reports.add(check_random_colony(u64(seed), may_lay_again: true))
+    }
+
+    for words in ["Laid again at nest ", "Laid again at nests ", "Egg 4", "Nests 8 and 9"] {
       expect reports.count(words) > 0
     }
   })

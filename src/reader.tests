@@ -32,15 +32,31 @@ pub fn check_report(text: Str, nests: [Nest], pairs: [(Int, Int)], ranges: Range
   } else {
     "{suspect_count.with_noun("suspect entry", "suspect entries")}, "
       + "{swapped.size.with_noun("possible swap")}.\n"
-      + "Look again at {if to_revisit.size == 1 { "nest" } else { "nests" }} {to_revisit.join(", ")}."
+      + "Look again at {nests_named(to_revisit)}."
+  }
+
+  laid_again = if report.laid_again.is_empty() {
+    ""
+  } else {
+    "\nLaid again at {nests_named(report.laid_again)}."
   }
 
   expect text.cut_text("\n\n").0.trim_end().replace(" and ", ", ")
-    == "Checked {entries} for {nests.size.with_noun("nest")}: {verdict}"
+    == "Checked {entries} for {nests.size.with_noun("nest")}: {verdict}{laid_again}"
   suspect_count
 }
 
-data Report { swaps: Section, suspects: Section, histories: Section, ranges: Ranges }
+fn nests_named(numbers: [Text]) -> Text {
+  "{if numbers.size == 1 { "nest" } else { "nests" }} {numbers.join(", ")}"
+}
+
+data Report {
+  swaps: Section,
+  suspects: Section,
+  histories: Section,
+  ranges: Ranges,
+  laid_again: List<Text> = [],  // The nests whose histories have had a replacement so far.
+}
 
 // The lines that haven't been read yet.
 data Section { lines: List<Text> }
@@ -116,9 +132,9 @@ fn shared_days(first: [Visit], second: [Visit]) -> List<Int> {
 // number.
 fn Report.read_nest(edit self, nest: Nest) -> Int {
   visits = nest.visits.sorted_by(visit => (visit.day, visit.line))
-  lives = @read_history(nest)
+  (lives, replaced) = @read_history(nest)
   misfits = visits.filter(visit => model.is_wrong(visit, lives))
-  expect model.cost(lives, 0, visits) == model.fewest(visits, @ranges)
+  expect model.cost(lives, replaced, visits) == model.fewest(visits, @ranges)
   for visit in misfits {
     expect @suspects.next_after("Nest ") == "{nest.number}, {date_of(visit)}, line {visit.line}"
 
@@ -157,23 +173,45 @@ data Event { words: Text, day: Int }
 // An event with no date is later than any visit.
 const undated = 1000
 
-fn Report.read_history(edit self, nest: Nest) -> List<Life> {
+// Returns every egg's life, and how many of them are a clutch that was replaced.
+fn Report.read_history(edit self, nest: Nest) -> (List<Life>, Int) {
   heading = @histories.next_after("Nest ")
+  first = @read_stories(0)
+  named_view = @histories.next_after("Replacement clutch, after the nest was seen empty on ")
+  second = @read_stories(first.size)
+  expect heading == "{nest.number}{if first.is_empty() { ": no eggs" } else { "" }}"
+  expect second.is_empty() == (named_view is none)
+
+  lives = (first + second).map(events => possible_life(events, @ranges))
+  check_clutch(lives[..first.size], @ranges)
+  check_clutch(lives[first.size..], Ranges { ..@ranges, first_egg: none })
+
+  laid_again = lives.get(first.size)?.laid
+  trusted = nest.visits.filter(visit => not model.is_wrong(visit, lives))
+  for events in first { check_evidence(events, trusted, @ranges, laid_again) }
+  for events in second { check_evidence(events, trusted, @ranges, none) }
+
+  laid = laid_again else return (lives, 0)
+  lost = model.last_loss(lives[..first.size], trusted) else panic("not seen, or not wholly lost")
+  expect is_within(laid - lost, @ranges.relaying else panic("no nest may lay again"))
+  view = model.empty_views(trusted, lost, laid).min_by(visit => (visit.day, visit.line))
+    else panic("never seen empty")
+  expect named_view == "{date_of(view)} (line {view.line})"
+  @laid_again.push("{nest.number}")
+  (lives, first.size)
+}
+
+// Reads one clutch, whose eggs are numbered on from the `earlier` ones.
+fn Report.read_stories(edit self, earlier: Int) -> List<List<Event>> {
   var stories = List<List<Event>>()
-  while @histories.next_after("Egg {stories.size + 1}: ") is some(story) {
+  while @histories.next_after("Egg {earlier + stories.size + 1}: ") is some(story) {
     stories.push(story.split_text(", ").map(phrase => {
       (words, date) = phrase.cut_text(" by ")
       Event { words, day: date.map(text => day_of(text)) else undated }
     }))
   }
 
-  expect heading == "{nest.number}{if stories.is_empty() { ": no eggs" } else { "" }}"
-  lives = stories.map(events => possible_life(events, @ranges))
-  check_clutch(lives, @ranges)
-
-  trusted = nest.visits.filter(visit => not model.is_wrong(visit, lives))
-  for events in stories { check_evidence(events, trusted, @ranges) }
-  lives
+  stories
 }
 
 fn possible_life(events: [Event], ranges: Ranges) -> Life {
@@ -214,8 +252,9 @@ fn check_clutch(lives: [Life], ranges: Ranges) {
   }
 }
 
-// Only what's past is told as past, and only a clear view shows a loss.
-fn check_evidence(events: [Event], trusted: [Visit], ranges: Ranges) {
+// Only what's past is told as past, and only a clear view shows a loss. One before a replacement
+// may be dated earlier than that view, if a day later would break the ranges.
+fn check_evidence(events: [Event], trusted: [Visit], ranges: Ranges, laid_again: Int?) {
   today = trusted.map(visit => Int(visit.day)).max() else panic("no entry calls for this egg")
   for event in events {
     if event.words.starts_with("overdue") {
@@ -225,7 +264,11 @@ fn check_evidence(events: [Event], trusted: [Visit], ranges: Ranges) {
     }
 
     if event.words.ends_with("lost") {
-      expect trusted.any(visit => visit.day == event.day and visit.view == :clear)
+      is_forced = laid_again is some(laid)
+        and ranges.relaying is some(span)
+        and (laid - event.day == span.least
+          or event.words == "chick lost" and event.day - events[1].day == ranges.leaving.least - 1)
+      expect is_forced or trusted.any(visit => visit.day == event.day and visit.view == :clear)
     }
   }
 }
