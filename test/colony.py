@@ -1,10 +1,12 @@
 #!/usr/bin/env python3
 """Runs the built program on a made-up season of a large colony, whose mistakes are known.
 
-To try other sizes by hand: colony.py NESTS DAYS_BETWEEN_VISITS PERCENT_MISCOUNTED CLUTCH
+To try other sizes by hand: colony.py NESTS DAYS_BETWEEN_VISITS PERCENT_MISCOUNTED CLUTCH [PERCENT_AGAIN]
+With the last, the ranges have `relaying`, and that many nests in a hundred lay again.
 """
 import collections
 import datetime
+import math
 import os
 import random
 import re
@@ -12,7 +14,8 @@ import subprocess
 import sys
 import time
 
-nest_count, interval, percent_miscounted, clutch = map(int, sys.argv[1:] or [1000, 3, 1, 2])
+nest_count, interval, percent_miscounted, clutch = map(int, sys.argv[1:5] or [1000, 3, 1, 2])
+percent_again = int(sys.argv[5]) if sys.argv[5:] else None
 days = range(0, 150, interval)
 first_visit = datetime.date(2026, 10, 20)
 rng = random.Random(1)
@@ -24,19 +27,53 @@ def contents(lives, day):
     return eggs, chicks
 
 
-def true_notes():
+def true_clutch(laid, sizes, best_luck=1):
     lives = []
-    laid = rng.randint(5, 25)
-    for _ in range(rng.choice([0, 1, 2, 2, 2, 2])):
+    for _ in range(rng.choice(sizes)):
         hatched = laid + rng.randint(34, 37)
-        luck = rng.random()
+        luck = rng.random() * best_luck
         if luck < 0.15:
             hatched = gone = laid + rng.randint(1, 50)
         else:
             gone = hatched + (rng.randint(1, 60) if luck < 0.3 else rng.randint(70, 90))
         lives.append((laid, hatched, gone))
         laid += rng.randint(2, 4)
+    return lives
 
+
+def true_nest():
+    """Returns the first clutch, the replacement and the notes."""
+    if not percent_again or rng.random() * 100 >= percent_again:
+        first = true_clutch(rng.randint(5, 25), [0, 1, 2, 2, 2, 2])
+        return first, [], notes_of(first)
+
+    while True:
+        first = true_clutch(rng.randint(5, 25), [1, 2, 2], best_luck=0.3)
+        second = true_clutch(last_loss(first) + rng.randint(10, 20), [1, 2, 2])
+        notes = notes_of(first + second)
+        if seen_empty_at(first, second, notes) is not None:
+            return first, second, notes
+
+
+def last_loss(lives):
+    return max(gone for _, _, gone in lives)
+
+
+def fits(entry, there):
+    eggs, chicks, view = entry
+    return (eggs, chicks) == there if view == "clear" else eggs <= there[0] and chicks <= there[1]
+
+
+def seen_empty_at(first, second, notes):
+    """Returns the first visit that saw the nest empty between the clutches, if the first was seen."""
+    visits = list(zip(days, notes))
+    if any(sum(entry[:2]) and fits(entry, contents(first, day)) for day, entry in visits):
+        for at, (day, entry) in enumerate(visits):
+            if entry == (0, 0, "clear") and last_loss(first) <= day < second[0][0]:
+                return at
+
+
+def notes_of(lives):
     notes = []
     for day in days:
         eggs, chicks = contents(lives, day)
@@ -48,11 +85,17 @@ def true_notes():
 
 
 def differences():
-    return [sum(a != b for a, b in zip(*nest)) for nest in zip(truth, noted)]
+    """Counts each nest's mistakes. There's no limit if they hid the evidence for its replacement."""
+    return [
+        math.inf
+        if second and seen_empty_at(first, second, notes) is None
+        else sum(a != b for a, b in zip(true_notes, notes))
+        for (first, second, true_notes), notes in zip(truth, noted)
+    ]
 
 
-truth = [true_notes() for _ in range(nest_count)]
-noted = [list(notes) for notes in truth]
+truth = [true_nest() for _ in range(nest_count)]
+noted = [list(notes) for _, _, notes in truth]
 for notes in noted:
     for at, (_, _, view) in enumerate(notes):
         if rng.random() * 100 < percent_miscounted:
@@ -68,6 +111,8 @@ for nest in swapped:
 
 with open("ranges", "w") as file:
     file.write(f"clutch {clutch}\nlaying 2 to 4\nincubation 34 to 37\nleaving 70 to 90\n")
+    if percent_again is not None:
+        file.write("relaying 10 to 20\n")
 with open("notes", "w") as file:
     file.write("nest,date,eggs,chicks,view\n")
     for at, day in enumerate(days):
@@ -116,22 +161,43 @@ def printed_life(story):
     return laid, hatched, gone
 
 
+def printed_clutch(stories):
+    lives = [printed_life(story) for story in stories]
+    assert len(lives) <= clutch, stories
+    assert all(2 <= later[0] - life[0] <= 4 for life, later in zip(lives, lives[1:])), stories
+    return lives
+
+
 # The suspects are exactly the entries that the printed histories don't fit.
 histories = result.stdout.split("\nHistories\n")[1].split("  Nest ")[1:]
 assert len(histories) == nest_count
-misfits = []
+misfits, laid_again = [], []
 for nest, history in enumerate(histories):
     heading, *stories = history.splitlines()
     assert heading == (f"{nest}" if stories else f"{nest}: no eggs")
-    lives = [printed_life(story) for story in stories]
-    assert len(lives) <= clutch, nest
-    assert all(2 <= later[0] - life[0] <= 4 for life, later in zip(lives, lives[1:])), nest
-    for at, (eggs, chicks, view) in enumerate(noted[nest]):
-        there = contents(lives, days[at])
-        if eggs > there[0] or chicks > there[1] or view == "clear" and (eggs, chicks) != there:
+    cut = next((at for at, story in enumerate(stories) if "Replacement" in story), len(stories))
+    first, second = printed_clutch(stories[:cut]), printed_clutch(stories[cut + 1 :])
+    if stories[cut:]:
+        assert all("lost by" in story for story in stories[:cut]), nest
+        assert 10 <= second[0][0] - last_loss(first) <= 20, nest
+        at = seen_empty_at(first, second, noted[nest])
+        date = first_visit + datetime.timedelta(days[at])
+        assert stories[cut].endswith(f"seen empty on {date} (line {2 + at * nest_count + nest})")
+        laid_again.append(nest)
+
+    for at, entry in enumerate(noted[nest]):
+        if not fits(entry, contents(first + second, days[at])):
             date = first_visit + datetime.timedelta(days[at])
             misfits.append(f"Nest {nest}, {date}, line {2 + at * nest_count + nest}")
 assert re.findall(r"Nest \d+, [\d-]+, line \d+", result.stdout) == misfits
 
 to_revisit = sorted({*suspects, *suggested, *(nest + 1 for nest in suggested)})
 assert list(map(int, re.findall(r"\d+", result.stdout.splitlines()[1]))) == to_revisit
+
+summary_end = result.stdout.splitlines()[2]
+assert list(map(int, re.findall(r"\d+", summary_end))) == laid_again
+assert bool(laid_again) <= (percent_again is not None)
+if percent_again:
+    really = {nest for nest, (_, second, _) in enumerate(truth) if second}
+    found, others = len(really & {*laid_again}), len({*laid_again} - really)
+    print(f"{found} of {len(really)} replacements, and {others} others")
