@@ -9,19 +9,20 @@ again tomorrow.
 
 That prints:
 
-    Checked 27 entries for 3 nests: 3 suspect entries, 1 possible swap.
+    Checked 36 entries for 4 nests: 3 suspect entries, 1 possible swap.
     Look again at nests 11, 12 and 13.
+    Laid again at nest 14.
 
     Possible swaps
       Nests 11 and 12, on 2026-11-26
         Swapping their notes would cut their contradictions from 2 to 0.
 
     Suspect entries
-      Nest 11, 2026-11-26, line 14
+      Nest 11, 2026-11-26, line 18
         Noted 1 egg, but the history has 2 eggs.
-      Nest 12, 2026-11-26, line 15
+      Nest 12, 2026-11-26, line 19
         Noted 2 eggs, but the history has 1 egg.
-      Nest 13, 2026-11-18, line 13
+      Nest 13, 2026-11-18, line 16
         Noted 1 egg and 1 chick, but the history has 2 eggs.
 
     Histories
@@ -33,6 +34,12 @@ That prints:
       Nest 13
         Egg 1: laid by 2026-11-10, lost by 2026-12-22
         Egg 2: laid by 2026-11-14, hatched by 2026-12-21, due to leave by 2027-03-21
+      Nest 14
+        Egg 1: laid by 2026-10-31, lost by 2026-11-10
+        Egg 2: laid by 2026-11-02, lost by 2026-11-10
+        Replacement clutch, after the nest was seen empty on 2026-11-10 (line 13)
+        Egg 3: laid by 2026-11-26, hatched by 2026-12-30, due to leave by 2027-03-30
+        Egg 4: laid by 2026-11-30, due to hatch by 2027-01-06
 
 It exits with 0 if nothing is suspect, 1 if something is, 2 if the input can't be read, and 3 if the
 report couldn't be written. Warnings go to standard error, and only when no input is refused. They
@@ -54,15 +61,28 @@ counted. Ignored columns are compared too, so two workers who give their names g
 **The ranges** are a text file:
 
     # Made-up ranges. Use your own team's. Both ends of each are included.
-    clutch 2                            # the most eggs in a nest
+    clutch 2                            # the most eggs in a clutch
     laying 2 to 4                       # days from one egg to the next
     incubation 34 to 37                 # days from laying to hatching
     leaving 70 to 90                    # days from hatching to leaving the nest
-    first-egg 2026-10-20 to 2026-11-30  # optional: when laying may start
+    relaying 10 to 20                   # optional: days from a clutch's last loss to a new egg
+    first-egg 2026-10-20 to 2026-11-30  # optional: when the first clutch may start
     season 2026-10-01 to 2027-04-30     # optional: when entries may be dated
 
 An entry that's dated outside the `season` is refused, which catches a mistyped year. The season
 limits only the entries, so a history may reach outside it.
+
+**A replacement clutch** is only considered if the ranges have `relaying`, and then only if:
+- The first clutch failed wholly. Every egg was lost, or hatched and its chick was lost. A chick that
+  left, or an egg that stays, rules it out.
+- The first clutch was seen. An entry that fits the history, clear or obscured, notes an egg or a
+  chick of it.
+- The nest was seen empty. A clear view notes no eggs and no chicks, on or after the day of the last
+  loss, and before the day of the replacement's first egg.
+
+A nest has one replacement at most. `clutch`, `laying`, `incubation` and `leaving` apply to each
+clutch by itself, and `first-egg` only to the first. A history that breaks any of this isn't
+possible, however well it would fit.
 
 **Neighbors** are nests with consecutive numbers. If yours aren't, add `--neighbors FILE`, which is
 CSV with the columns `nest` and `neighbor`, and a row for each pair. One warning names all the listed
@@ -75,9 +95,13 @@ required column.
 
 ## Reading the report
 - A history has the fewest suspect entries that any could. Eggs and chicks may be lost, which isn't
-  suspect in itself, but of two histories that fit equally well, the one with fewer setbacks wins.
-- Its dates are the latest that suit it, and so are worded "by".
-- A nest has one clutch. A replacement clutch shows up as suspect entries, and often as a swap too.
+  suspect in itself, but of two histories that fit equally well, one clutch beats two, and then
+  the one with fewer setbacks wins.
+- Its dates are the latest that suit it, and so are worded "by". Where the ranges require it, a loss
+  before a replacement is dated earlier than the clear view that shows it.
+- Laying again isn't suspect. The line between the clutches names the first view of the empty nest,
+  so that it can be checked. A single miscount in a nest that has failed can pass for a replacement.
+- Without `relaying`, a replacement clutch shows up as suspect entries, and often as a swap too.
 - When the notes can't say which entry is wrong, a suspect has a line "Or this is right, and the
   notes are wrong on…", with one alternative. It needs as many corrections as the proposed history,
   so one that names several entries also clears other suspects.
