@@ -1,7 +1,9 @@
 // Finds a nest's most plausible clutch, by branch and bound over families of clutches.
 part proofs/clutch_search
 
-import ./family { Family, counts_side_by_side, doubt_can_be_split, members_cost_no_less }
+import ./family {
+  Family, counts_side_by_side, doubt_can_be_split, may_fit_members, members_cost_no_less,
+}
 import ./history { Clutch, Egg, Loss }
 import ./notes { Visit }
 import ./ranges { Ranges }
@@ -154,8 +156,31 @@ fn Best.try_family(edit self, take loose: Family, visits: [Visit], ranges: Range
 
 // Drops clutches that can't qualify. Returns none if there are no others.
 fn narrowed(take loose: Family, ranges: Ranges, loss: Loss?) -> Family? {
+  proved require loose.is_allowed(ranges)
+  claim if result is some(family) {
+    family.is_allowed(ranges) and family.latest().is_possible(ranges)
+  }
+
+  claim if result is some(family) and loss is some(needed) {
+    family.latest().is_lost_between(needed.first, needed.last) and family.may_meet(needed)
+  }
+
+  claim every rival: Clutch {
+    if qualifies(rival, ranges, loss) and (old loose).holds(rival) {
+      result is some(family) and family.holds(rival)
+    }
+  }
+
   needed = loss else return loose.tightened(ranges)
   family = try (try loose.lost_by(needed.last)).tightened(ranges)
+  prove every rival: Clutch {
+    if qualifies(rival, ranges, loss) and family.holds(rival) { family.may_meet(needed) }
+  } by {
+    if needed.sightings.first_where(visit => rival.fits(visit)) is some(visit) {
+      may_fit_members(family, rival, visit, ranges)
+    }
+  }
+
   if family.may_meet(needed) { family } else { none }
 }
 

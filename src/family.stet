@@ -46,9 +46,12 @@ pub spec fn Family.is_allowed(self, ranges: Ranges) -> Bool {
     }
 }
 
-spec fn is_inside(inner: [Outline], outer: [Outline]) -> Bool {
+pub spec fn is_inside(inner: [Outline], outer: [Outline]) -> Bool {
   inner.size == outer.size and every i in 0..inner.size {
-    outer[i].laid.first <= inner[i].laid.first and inner[i].laid.last <= outer[i].laid.last
+    outer[i].laid.first <= inner[i].laid.first
+      and inner[i].laid.last <= outer[i].laid.last
+      and inner[i].fate == outer[i].fate
+      and inner[i].gone.last <= outer[i].gone.last
   }
 }
 
@@ -89,6 +92,8 @@ pub fn Family.tightened(take self, ranges: Ranges) -> Family? {
   claim if result is some(tight) and (old self).is_allowed(ranges) {
     tight.is_allowed(ranges) and tight.latest().is_possible(ranges)
   }
+
+  claim if result is some(tight) { is_inside(tight.eggs, (old self).eggs) }
 
   var eggs = take @eggs
   while not is_tight(eggs, ranges) {

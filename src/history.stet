@@ -1,4 +1,6 @@
 // What a nest's history is, which histories are possible, and which entries fit one.
+part proofs/history
+
 import ./notes { Visit }
 import ./ranges { Ranges }
 
@@ -85,7 +87,7 @@ pub fn Clutch.is_lost_between(self, first: Int, last: Int) -> Bool {
 
 // What a first clutch needs, to be replaced on certain days. It's wholly lost, its last loss is
 // from `first` to `last`, and it fits one of the sightings.
-pub data Loss { first: Day, last: Day, sightings: List<Visit> }
+pub data Loss { first: Day, last: Day, sightings: List<Visit> } where last < forever
 
 pub fn Clutch.meets(self, loss: Loss) -> Bool {
   @is_lost_between(loss.first, loss.last) and loss.sightings.any(visit => @fits(visit))
@@ -136,6 +138,13 @@ pub fn History.is_seen_empty(self, visit: Visit) -> Bool {
   visit.shows_empty_nest() and @first.is_lost_by(visit.day) and visit.day < egg.laid
 }
 
+// The first clutch is gone by this day, and no egg of the replacement has been laid.
+pub spec fn History.is_cut_at(self, day: Int, ranges: Ranges) -> Bool {
+  @first.is_lost_by(day)
+    and @first.eggs.all(egg => egg.is_possible(ranges))
+    and @replacement.eggs.all(egg => egg.is_possible(ranges) and egg.laid > day)
+}
+
 pub fn History.fits(self, visit: Visit) -> Bool {
   agrees(visit, @eggs_on(visit.day), @chicks_on(visit.day))
 }
@@ -162,6 +171,13 @@ pub proof fn each_chick_comes_from_one_egg(history: History, ranges: Ranges, day
   claim history.eggs_on(day) + history.chicks_on(day)
     <= history.eggs().count(egg => egg.laid <= day)
   claim history.eggs_on(day) + history.chicks_on(day) <= ranges.clutch
+
+  one_egg_each(history.first, ranges, day)
+  one_egg_each(history.replacement, Ranges { ..ranges, first_egg: none }, day)
+  if history.replacement.eggs.first() is some(egg) {
+    laid_in_order(history.replacement, Ranges { ..ranges, first_egg: none })
+    one_clutch_at_a_time(history, ranges, egg.laid - 1, day)
+  }
 }
 
 // Seeing less in an obscured view never rules a history out, and seeing nothing fits them all.

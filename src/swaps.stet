@@ -71,7 +71,24 @@ pub fn suggest(first: Nest, second: Nest, ranges: Ranges) -> Swap? {
   before = pair.contradictions()
   days = pair.propose_days(before)
   after = (try pair.swapped(days).score_below(before)).contradictions
+  prove after < before
+  prove is_fewest(after, first.visits, second.visits, days, ranges)
+  proof a_lower_count_needs_a_day(before, after, first.visits, second.visits, days, ranges)
   Swap { first: first.number, second: second.number, days, before, after }
+}
+
+proof fn a_lower_count_needs_a_day(
+  before: Int,
+  after: Int,
+  first: [Visit],
+  second: [Visit],
+  days: [Int],
+  ranges: Ranges,
+) {
+  require is_fewest(before, first, second, [], ranges)
+    and is_fewest(after, first, second, days, ranges)
+
+  claim after == before or days.size > 0
 }
 
 data Pair { first: List<Visit>, second: List<Visit>, ranges: Ranges }
@@ -123,6 +140,12 @@ fn Pair.swapped(self, days: [Int]) -> Pair {
 fn exchanged(own: [Visit], other: [Visit], days: [Int]) -> List<Visit> {
   claim every history: History {
     history.corrections(result) == misfits(history, own, other, days)
+  }
+
+  claim every history: History {
+    every ranges: Ranges {
+      history.is_possible(ranges, result) == history.is_possible(ranges, entries(own, other, days))
+    }
   }
 
   (outside(own, days) + on(other, days)).sorted_by(visit => visit.day)

@@ -13,7 +13,7 @@ pub proof fn members_cost_no_less(family: Family, clutch: Clutch, visits: [Visit
   }
 }
 
-proof fn may_fit_members(family: Family, clutch: Clutch, visit: Visit, ranges: Ranges) {
+pub proof fn may_fit_members(family: Family, clutch: Clutch, visit: Visit, ranges: Ranges) {
   require family.holds(clutch) and clutch.is_possible(ranges) and clutch.fits(visit)
 
   claim family.may_fit(visit)

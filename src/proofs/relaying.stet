@@ -1,0 +1,145 @@
+// Why a history's two clutches may be searched for one at a time.
+part of relaying
+
+spec fn Question.suits_each_side(
+  self,
+  history: History,
+  cut: time.DayNumber,
+  days: Season,
+) -> Bool {
+  clutch_search.qualifies(history.first, @ranges, @loss_before(cut, days))
+    and history.replacement.is_possible(Ranges { ..@ranges, first_egg: days })
+}
+
+// An egg or a chick is noted once the replacement has begun.
+spec fn is_seen_after(history: History, visits: [Visit]) -> Bool {
+  history.has_replacement()
+    and visits.any(
+      visit => visit.notes_egg_or_chick() and visit.day >= history.replacement.eggs[0].laid
+    )
+}
+
+// Otherwise the first clutch would do as well alone.
+proof fn a_useful_replacement_is_seen(history: History, question: Question, limit: Int) {
+  require question.allows(history) and history.corrections(question.visits) < limit
+  require every single: History {
+    if single.keeps_to(question.ranges) and not single.has_replacement() {
+      single.corrections(question.visits) >= limit
+    }
+  }
+
+  claim is_seen_after(history, question.visits)
+
+  alone = History { first: history.first }
+  prove alone.keeps_to(question.ranges) and not alone.has_replacement()
+  prove history.has_replacement()
+  if not is_seen_after(history, question.visits) {
+    cut = history.replacement.eggs[0].laid - 1
+    laid_in_order(history.replacement, Ranges { ..question.ranges, first_egg: none })
+    prove history.is_cut_at(cut, question.ranges)
+    prove every visit in question.visits {
+      if history.fits(visit) { alone.fits(visit) }
+    } by {
+      one_clutch_at_a_time(history, question.ranges, cut, visit.day)
+    }
+
+    prove alone.corrections(question.visits) <= history.corrections(question.visits)
+  }
+}
+
+proof fn a_view_narrows_the_days(
+  history: History,
+  question: Question,
+  view: Visit,
+  first_seen: Int,
+  last_seen: Int,
+) {
+  require question.allows(history)
+    and history.is_seen_empty(view)
+    and is_seen_after(history, question.visits)
+  require every entry in question.entries {
+    if entry.notes_egg_or_chick() { first_seen <= entry.day }
+  }
+
+  require every visit in question.visits {
+    if visit.notes_egg_or_chick() { visit.day <= last_seen }
+  }
+
+  claim first_seen < view.day < last_seen
+  claim is_among(history, view.day, view.day + 1, min(view.day + question.relaying.most, last_seen))
+}
+
+proof fn a_member_suits_each_side(
+  history: History,
+  question: Question,
+  cut: time.DayNumber,
+  days: Season,
+) {
+  require question.allows(history)
+    and is_among(history, cut, days.first, days.last)
+    and cut < days.first
+
+  claim question.suits_each_side(history, cut, days)
+
+  laid_in_order(history.replacement, Ranges { ..question.ranges, first_egg: none })
+  if question.entries.first_where(entry => history.is_first_clutch_seen(entry)) is some(entry) {
+    prove entry.day < cut
+    each_clutch_answers_for_its_side(history, question.ranges, cut, entry)
+    prove question.loss_before(cut, days).sightings.has(entry) and history.first.fits(entry)
+  }
+}
+
+proof fn sides_are_apart(history: History, question: Question, cut: time.DayNumber, days: Season) {
+  require question.suits_each_side(history, cut, days) and cut < days.first
+
+  claim history.is_cut_at(cut, question.ranges)
+
+  laid_in_order(history.replacement, Ranges { ..question.ranges, first_egg: days })
+}
+
+proof fn corrections_add_up(
+  history: History,
+  question: Question,
+  cut: time.DayNumber,
+  days: Season,
+  before: [Visit],
+  after: [Visit],
+) {
+  require question.suits_each_side(history, cut, days) and cut < days.first
+  require before == question.visits.filter(visit => visit.day <= cut)
+  require after == question.visits.filter(visit => visit.day > cut)
+
+  claim history.corrections(question.visits)
+    == history.first.corrections(before) + history.replacement.corrections(after)
+
+  sides_are_apart(history, question, cut, days)
+  prove every visit in question.visits {
+    history.fits(visit)
+      == if visit.day <= cut { history.first.fits(visit) } else { history.replacement.fits(visit) }
+  } by {
+    each_clutch_answers_for_its_side(history, question.ranges, cut, visit)
+  }
+}
+
+proof fn sides_that_agree_are_possible(
+  history: History,
+  question: Question,
+  view: Visit,
+  days: Season,
+) {
+  require question.suits_each_side(history, view.day, days)
+    and history.lays_again_on_time(question.ranges)
+  require question.entries.has(view) and view.shows_empty_nest() and view.day < days.first
+
+  claim question.allows(history)
+
+  sides_are_apart(history, question, view.day, days)
+  prove history.keeps_to(question.ranges)
+  prove if history.has_replacement() { history.is_seen_empty(view) }
+  if question.loss_before(view.day, days).sightings.first_where(entry => history.first.fits(entry))
+      is some(entry) {
+    each_clutch_answers_for_its_side(history, question.ranges, view.day, entry)
+    prove question.entries.has(entry)
+    prove history.is_first_clutch_seen(entry)
+  }
+}
