@@ -137,7 +137,6 @@ fn Best.try_family(edit self, take loose: Family, visits: [Visit], ranges: Range
   in_doubt = doubts(family, latest, visits, loss)
   if in_doubt.is_empty() {
     prove latest.corrections(visits) <= floor.corrections
-    prove latest.setbacks() == floor.setbacks
     prove cost_of(latest, visits) <= floor
     @to_beat = cost_of(latest, visits)
     @clutch = latest

@@ -172,10 +172,10 @@ pub proof fn each_chick_comes_from_one_egg(history: History, ranges: Ranges, day
     <= history.eggs().count(egg => egg.laid <= day)
   claim history.eggs_on(day) + history.chicks_on(day) <= ranges.clutch
 
+  // Each clutch accounts for its own chicks, and the two are never in the nest together.
   one_egg_each(history.first, ranges, day)
   one_egg_each(history.replacement, Ranges { ..ranges, first_egg: none }, day)
   if history.replacement.eggs.first() is some(egg) {
-    laid_in_order(history.replacement, Ranges { ..ranges, first_egg: none })
     one_clutch_at_a_time(history, ranges, egg.laid - 1, day)
   }
 }

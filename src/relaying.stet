@@ -61,22 +61,6 @@ pub fn best_below(visits: [Visit], ranges: Ranges, limit: Size, entries: [Visit]
       }
     }
 
-    prove every rival: History {
-      if question.allows(rival)
-          and rival.corrections(visits) < limit
-          and rival.is_seen_empty(view) {
-        first_seen < view.day < last_seen
-          and is_among(
-            rival,
-            view.day,
-            view.day + 1,
-            min(view.day + question.relaying.most, last_seen),
-          )
-      }
-    } by {
-      a_view_narrows_the_days(rival, question, view, first_seen, last_seen)
-    }
-
     if view.shows_empty_nest() and first_seen < view.day < last_seen {
       last = min(view.day + question.relaying.most, last_seen)
       best.try_days(Season { first: view.day + 1, last }, view, question)

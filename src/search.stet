@@ -93,16 +93,8 @@ pub fn best_history(visits: [Visit], ranges: Ranges) -> History {
   claim result.first.eggs.is_empty() or visits.any(visit => result.fits(visit))
 
   single = best_of_one_clutch(visits, Ranges { ..ranges, relaying: none })
-  prove every rival: History {
-    if rival.keeps_to(ranges) and not rival.has_replacement() {
-      cost_of(single, visits) <= cost_of(rival, visits)
-    }
-  } by {
-    prove rival.keeps_to(Ranges { ..ranges, relaying: none })
-  }
 
   history = relaying.best_below(visits, ranges, single.corrections(visits), visits) else single
-  prove is_best(history, visits, ranges, visits)
   prove every at, egg in history.first.eggs {
     if egg.is_lost() {
       is_seen_missing(egg, history, visits) or is_lost_as_late_as_allowed(egg, history, ranges)
@@ -134,8 +126,6 @@ fn best_of_one_clutch(visits: [Visit], ranges: Ranges) -> History {
     if not single.has_replacement() {
       cost_of(single, visits) == clutch_search.cost_of(single.first, visits)
     }
-  } by {
-    one_clutch_costs_the_same(single, visits)
   }
 
   History { first: clutch_search.best_clutch(visits, ranges) }
@@ -166,8 +156,6 @@ pub fn best_below(visits: [Visit], ranges: Ranges, limit: Size, entries: [Visit]
     if not single.has_replacement() {
       cost_of(single, visits) == clutch_search.cost_of(single.first, visits)
     }
-  } by {
-    one_clutch_costs_the_same(single, visits)
   }
 
   single = clutch_search.best_below(visits, ranges, limit).map(first => History { first })

@@ -71,24 +71,8 @@ pub fn suggest(first: Nest, second: Nest, ranges: Ranges) -> Swap? {
   before = pair.contradictions()
   days = pair.propose_days(before)
   after = (try pair.swapped(days).score_below(before)).contradictions
-  prove after < before
   prove is_fewest(after, first.visits, second.visits, days, ranges)
-  proof a_lower_count_needs_a_day(before, after, first.visits, second.visits, days, ranges)
   Swap { first: first.number, second: second.number, days, before, after }
-}
-
-proof fn a_lower_count_needs_a_day(
-  before: Int,
-  after: Int,
-  first: [Visit],
-  second: [Visit],
-  days: [Int],
-  ranges: Ranges,
-) {
-  require is_fewest(before, first, second, [], ranges)
-    and is_fewest(after, first, second, days, ranges)
-
-  claim after == before or days.size > 0
 }
 
 data Pair { first: List<Visit>, second: List<Visit>, ranges: Ranges }

@@ -8,7 +8,6 @@ proof fn bound_holds(family: Family, rival: Clutch, visits: [Visit], ranges: Ran
   claim bound(family, []) <= cost_of(rival, visits)
 
   members_cost_no_less(family, rival, visits, ranges)
-  sums_side_by_side(family.eggs, rival.eggs, egg => earliness(egg.latest()), egg => earliness(egg))
 }
 
 proof fn bound_holds_with_more_eggs(
@@ -28,17 +27,4 @@ proof fn bound_holds_with_more_eggs(
     egg => egg.fate != :fledges,
     egg => egg.fate != :fledges,
   )
-}
-
-proof fn sums_side_by_side<A: Exact, B: Exact>(
-  xs: [A],
-  ys: [B],
-  f: fn(A) -> i128,
-  g: fn(B) -> i128,
-) {
-  require xs.size == ys.size and every i in 0..xs.size { f(xs[i]) <= g(ys[i]) }
-
-  claim xs.sum(f) <= ys.sum(g)
-
-  if xs.size > 0 { sums_side_by_side(xs[1..], ys[1..], f, g) }
 }

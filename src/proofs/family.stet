@@ -62,6 +62,7 @@ pub proof fn doubt_can_be_split(family: Family, latest: Clutch, visit: Visit, ra
 
   day = visit.day
   if family.eggs.all(egg => egg.split(day) is none) {
+    // The first of the four counts that `may_fit` compares.
     counts_side_by_side(
       family.eggs,
       latest.eggs,

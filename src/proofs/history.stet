@@ -29,8 +29,6 @@ pub proof fn each_clutch_answers_for_its_side(
 
   claim history.fits(visit)
     == if visit.day <= cut { history.first.fits(visit) } else { history.replacement.fits(visit) }
-
-  one_clutch_at_a_time(history, ranges, cut, visit.day)
 }
 
 proof fn one_egg_each(clutch: Clutch, ranges: Ranges, day: Day) {

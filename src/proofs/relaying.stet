@@ -32,41 +32,14 @@ proof fn a_useful_replacement_is_seen(history: History, question: Question, limi
 
   alone = History { first: history.first }
   prove alone.keeps_to(question.ranges) and not alone.has_replacement()
-  prove history.has_replacement()
   if not is_seen_after(history, question.visits) {
     cut = history.replacement.eggs[0].laid - 1
-    laid_in_order(history.replacement, Ranges { ..question.ranges, first_egg: none })
-    prove history.is_cut_at(cut, question.ranges)
     prove every visit in question.visits {
       if history.fits(visit) { alone.fits(visit) }
     } by {
       one_clutch_at_a_time(history, question.ranges, cut, visit.day)
     }
-
-    prove alone.corrections(question.visits) <= history.corrections(question.visits)
   }
-}
-
-proof fn a_view_narrows_the_days(
-  history: History,
-  question: Question,
-  view: Visit,
-  first_seen: Int,
-  last_seen: Int,
-) {
-  require question.allows(history)
-    and history.is_seen_empty(view)
-    and is_seen_after(history, question.visits)
-  require every entry in question.entries {
-    if entry.notes_egg_or_chick() { first_seen <= entry.day }
-  }
-
-  require every visit in question.visits {
-    if visit.notes_egg_or_chick() { visit.day <= last_seen }
-  }
-
-  claim first_seen < view.day < last_seen
-  claim is_among(history, view.day, view.day + 1, min(view.day + question.relaying.most, last_seen))
 }
 
 proof fn a_member_suits_each_side(
@@ -83,9 +56,7 @@ proof fn a_member_suits_each_side(
 
   laid_in_order(history.replacement, Ranges { ..question.ranges, first_egg: none })
   if question.entries.first_where(entry => history.is_first_clutch_seen(entry)) is some(entry) {
-    prove entry.day < cut
     each_clutch_answers_for_its_side(history, question.ranges, cut, entry)
-    prove question.loss_before(cut, days).sightings.has(entry) and history.first.fits(entry)
   }
 }
 
@@ -93,8 +64,6 @@ proof fn sides_are_apart(history: History, question: Question, cut: time.DayNumb
   require question.suits_each_side(history, cut, days) and cut < days.first
 
   claim history.is_cut_at(cut, question.ranges)
-
-  laid_in_order(history.replacement, Ranges { ..question.ranges, first_egg: days })
 }
 
 proof fn corrections_add_up(

@@ -1,14 +1,6 @@
 // Why the best history's losses are real.
 part of search
 
-proof fn one_clutch_costs_the_same(history: History, visits: [Visit]) {
-  require not history.has_replacement()
-
-  claim cost_of(history, visits) == clutch_search.cost_of(history.first, visits)
-
-  prove every visit in visits { history.fits(visit) == history.first.fits(visit) }
-}
-
 // If no clear view showed the loss, then putting it off by a day would make a better history.
 proof fn losses_wait_for_a_clear_view(history: History, at: Int, visits: [Visit], ranges: Ranges) {
   require is_best(history, visits, ranges, visits)
@@ -73,17 +65,6 @@ proof fn later_losses_wait_for_a_clear_view(
       putting_off_only_adds(history.replacement, at, any_start, visit.day)
     }
 
-    prove rival.keeps_to(ranges)
-    prove every visit in visits {
-      if history.is_first_clutch_seen(visit) { rival.is_first_clutch_seen(visit) }
-    }
-
-    prove every visit in visits {
-      if history.is_seen_empty(visit) { rival.is_seen_empty(visit) }
-    }
-
-    prove rival.is_possible(ranges, visits)
-    prove rival.corrections(visits) <= history.corrections(visits)
     prove cost_of(rival, visits) < cost_of(history, visits)
   }
 }
@@ -125,7 +106,6 @@ proof fn a_replacement_has_witnesses(history: History, visits: [Visit], ranges: 
     laid_in_order(history.replacement, Ranges { ..ranges, first_egg: none })
     each_clutch_answers_for_its_side(history, ranges, empty.day, seen)
     one_clutch_at_a_time(history, ranges, empty.day, empty.day)
-    prove seen.day < empty.day and history.first.fits(seen) and history.fits(empty)
   }
 }
 
