@@ -115,14 +115,19 @@ required column.
 ## What's proved
 For any entries and ranges, once they've been read:
 - Each chick comes from exactly one earlier egg, and each history keeps to the ranges.
-- No history that keeps to the ranges needs fewer corrections, so notes that could all be true are
-  never suspect. The suspects are exactly the entries that don't fit.
-- An obscured view is only a minimum. Every loss is dated to a clear view that isn't suspect, so a
-  nest that's only been seen obscured has no losses.
-- A suspect has an alternative exactly when some history fits it, keeps to the ranges and needs no
-  more corrections. The entries named are just those that one such history newly doubts.
+- No possible history, of one clutch or two, needs fewer corrections, so notes that could all be true
+  are never suspect. The suspects are exactly the entries that don't fit.
+- A replacement only follows a first clutch that was seen and wholly lost, and a clear view of the
+  empty nest that isn't suspect.
+- Adding `relaying` never gives a nest more suspects, and changes its history only if it gives fewer.
+- An obscured view is only a minimum. Every loss is dated to a clear view that isn't suspect, unless
+  it comes before a replacement and a day later would be too close to the next egg, or make the chick
+  old enough to leave. A nest that's only been seen obscured has no losses and no replacement.
+- A suspect has an alternative exactly when some possible history fits it and needs no more
+  corrections. The entries named are just those that one such history newly doubts.
 - A suggested swap is between neighbors, on days when both were visited. Both of its counts are
-  right, and the second is lower.
+  right, and the second is lower. A replacement only counts toward the second if its nest's swapped
+  entries bear it out.
 - Every pair of neighbors is tried, which without a list is every two nests with consecutive numbers.
   No swap that's found is dropped, and those that clear up the most come first.
 - The nests to look at again are exactly those that have a suspect or are in a swap.
@@ -141,9 +146,10 @@ Parts of reading are proved too:
 - **The report's words,** except that a date is spelled as the right day. Tests read random reports
   back from their text, and check every date, count, line number and nest against a model that lists
   every history of a small world. A script reads back the histories, suspects and nests to revisit of
-  a made-up colony of 1,000 nests.
-- **What "keeps to the ranges" and "fits" mean.** The proofs share those definitions with the code.
-  The model has its own.
+  a made-up colony of 1,000 nests, and of one of 400 where some lay again. Both check which nests are
+  said to have laid again, and which view of the empty nest is named.
+- **What "keeps to the ranges", "possible" and "fits" mean.** The proofs share those definitions
+  with the code. The model has its own.
 - **Finding the swaps that help, and which days they name.** In the model's world, no single run of
   days would help more than what's suggested, and the shorter swaps that NOTES.md lists would all do
   worse. Two mix-ups that only help when both are undone can be missed.
@@ -155,7 +161,11 @@ Parts of reading are proved too:
   wherever the compiler couldn't show them to be safe.
 
 ## Speed
-With a clutch of 2, 50 visits a nest and 1 entry in 100 miscounted, four cores check 400 nests in a
-second and 15,000 in 40 seconds. Looking for swaps takes most of that, and is slower the more entries
-are wrong: notes that are pure noise take about 3 seconds a nest. Each egg that's added to `clutch`
-makes it about ten times slower, so above 4 the program prints a warning.
+With a clutch of 2, 50 visits a nest and 1 entry in 100 miscounted, four cores check 400 nests in half
+a second and 15,000 in 15 seconds. With `relaying`, and 1 nest in 10 laying again, 400 nests take 0.6
+seconds (2.2 on one core) and 15,000 take 26. `test/relaying.sh` prints the time for those 400.
+
+Looking for swaps takes most of that, and is slower the more visits there are and the more entries are
+wrong. With 150 daily visits, 400 nests take 8 seconds, or 31 with `relaying`. Notes that are pure
+noise take about 2 seconds a nest. Each egg that's added to `clutch` makes it about ten times slower,
+so above 4 the program prints a warning.

@@ -72,6 +72,7 @@ pub fn best_history(visits: [Visit], ranges: Ranges) -> History {
       or result.has_replacement() and result.corrections(visits) < single.corrections(visits)
   }
 
+  // Obscured views alone never prove that a replaced clutch was lost.
   claim if result.has_replacement() { has_witnesses(result, visits) }
 
   // An obscured view never proves a loss.
@@ -93,7 +94,6 @@ pub fn best_history(visits: [Visit], ranges: Ranges) -> History {
   claim result.first.eggs.is_empty() or visits.any(visit => result.fits(visit))
 
   single = best_of_one_clutch(visits, Ranges { ..ranges, relaying: none })
-
   history = relaying.best_below(visits, ranges, single.corrections(visits), visits) else single
   prove every at, egg in history.first.eggs {
     if egg.is_lost() {
