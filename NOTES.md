@@ -1,11 +1,9 @@
 # Notes
 
 ## Open questions about the spec
-- **Should one clutch beat two when swaps tie, as it does when histories do?** The ticket doesn't
-  say. Of two swaps that leave as many contradictions, the one with fewer replacements is suggested.
-- **May an egg that nobody saw stretch the time to a replacement?** One entry is enough for a first
-  clutch to count as seen. So where no clear view rules it out, a history may give that clutch one
-  more egg, which is lost late enough for `relaying`.
+- **Should `--losses` list a nest on an obscured view?** By the ticket's words it would, whenever a
+  sitting adult hides an egg. That breaks rule 4, so only a clear view gets a nest listed, or is the
+  line that's named. A day with only obscured views says `None.`
 
 ## Rules that must always hold
 1. Every chick comes from exactly one earlier egg, and every proposed history keeps to the team's
@@ -27,6 +25,9 @@
     view of the empty nest. Obscured views alone never prove that loss.
 11. Adding `relaying` never gives a nest more suspects, and changes its history only if it gives
     fewer.
+12. `--losses` changes nothing else in the report, nor the warnings, nor the exit code.
+13. Hatching, and a chick's leaving, are never listed as losses.
+14. No loss is listed on the word of a suspect entry.
 
 ## Other rules
 - One correction is one entry, whether one of its counts is wrong or both, and by however much. A
@@ -61,3 +62,7 @@
   days but for one, or all the other days. Other shorter ones may be missed.
 - Each pair of neighbors gets at most one swap, judged on the notes as written, so a nest may be in
   two that compete. Suspects and histories are also those of the notes as written.
+- For `--losses`, the visit before may be obscured or suspect, and a day whose entries are all
+  obscured or suspect still had visits. A day outside the season isn't refused.
+- An egg that was there at the visit before, and has since hatched and left, is taken off as a chick
+  that left is.

@@ -84,6 +84,10 @@ A nest has one replacement at most. `clutch`, `laying`, `incubation` and `leavin
 clutch by itself, and `first-egg` only to the first. A history that breaks any of this isn't
 possible, however well it would fit.
 
+An egg that nobody saw may stretch the time to a replacement. One entry is enough for a first clutch
+to count as seen, so where no clear view rules it out, a history may give that clutch one more egg,
+which is lost late enough for `relaying`.
+
 **Neighbors** are nests with consecutive numbers. If yours aren't, add `--neighbors FILE`, which is
 CSV with the columns `nest` and `neighbor`, and a row for each pair. One warning names all the listed
 nests that have no notes, since their pairs can't be tried.
