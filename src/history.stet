@@ -30,6 +30,11 @@ pub fn Egg.is_egg_on(self, day: Int) -> Bool { @laid <= day < @opened }
 pub fn Egg.is_chick_on(self, day: Int) -> Bool { @opened <= day < @gone }
 pub fn Egg.is_lost(self) -> Bool { @fate != :fledges and @gone < forever }
 
+// It was in the nest on the first day, as an egg or a chick, and had left it by the last.
+fn Egg.leaves_between(self, first: Int, last: Int) -> Bool {
+  @fate == :fledges and (@is_egg_on(first) or @is_chick_on(first)) and @gone <= last
+}
+
 pub fn Clutch.eggs_on(self, day: Int) -> Size { @eggs.count(egg => egg.is_egg_on(day)) }
 pub fn Clutch.chicks_on(self, day: Int) -> Size { @eggs.count(egg => egg.is_chick_on(day)) }
 
@@ -102,6 +107,12 @@ pub fn History.eggs_on(self, day: Int) -> Int { @first.eggs_on(day) + @replaceme
 
 pub fn History.chicks_on(self, day: Int) -> Int {
   @first.chicks_on(day) + @replacement.chicks_on(day)
+}
+
+// How many of the eggs and chicks that were in the nest on the first day had left by the last.
+pub fn History.left_between(self, first: Int, last: Int) -> Int {
+  @first.eggs.count(egg => egg.leaves_between(first, last))
+    + @replacement.eggs.count(egg => egg.leaves_between(first, last))
 }
 
 pub fn History.setbacks(self) -> Size { @first.setbacks() + @replacement.setbacks() }
