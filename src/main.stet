@@ -1,10 +1,11 @@
-// nestcheck NOTES --ranges FILE [--neighbors FILE]
+// nestcheck NOTES --ranges FILE [--neighbors FILE] [--losses DATE]
 //
 // Reads the files, passes their text to the other modules, which use no ports, and prints the
 // report.
 import cli
 import io
 import system
+import time
 import ./colony
 import ./neighbors
 import ./notes
@@ -18,9 +19,10 @@ data Options {
   notes: cli.File,       // a CSV file with the columns nest, date, eggs, chicks and view
   ranges: cli.File,      // the team's ranges for the clutch, laying, incubation and leaving
   neighbors: cli.File?,  // a CSV file of nest,neighbor pairs, in place of consecutive numbers
+  losses: Text?,         // also list the nests whose notes show a loss on this day, as 2026-11-05
 }
 
-Options is cli.Cli { notes as "NOTES" }
+Options is cli.Cli { notes as "NOTES", losses as "--losses DATE" }
 
 table Exit     | code: u8 {
   all_fit      | 0
@@ -49,6 +51,13 @@ fn bad_file(file: cli.File, problems: [Text]) -> Failure {
   Failure { exit: :bad_input, messages: problems.map(problem => "{file.text()}: {problem}") }
 }
 
+// `cli` could parse the date, but its message wouldn't quote it.
+fn parse_losses_day(typed: Str) -> time.DayNumber {
+  if time.Date.parse(typed) is some(date) { return date.day_number() }
+  message = "--losses should be a date such as 2026-11-05, not \"{typed}\""
+  fail Failure { exit: :bad_input, messages: [message] }
+}
+
 fn warn(message: Str) {
   Log.line("nestcheck: warning: {system.unquoted_line(message)}")
 }
@@ -71,7 +80,18 @@ fn run(options: Options) -> Exit {
     }
   }
 
-  claim before report.write(reported) { last colony.review returned review and reported == review }
+  claim before report.write(reported, _) {
+    last colony.review returned review and reported == review
+  }
+
+  claim before report.write(_, day) {
+    if options.losses is some(typed) {
+      time.Date.parse(typed) is some(date) and day == date.day_number()
+    } else {
+      day is none
+    }
+  }
+
   claim if succeeds {
     last report.write returned text and io.printed() == text.bytes
   }
@@ -83,6 +103,7 @@ fn run(options: Options) -> Exit {
   // There are no warnings if any input is refused.
   claim if warn called { succeeds or fails Failure { exit: :output_lost, .. } }
 
+  losses_day = options.losses.map(typed => parse_losses_day(typed))
   team_ranges = ranges.parse(read_text(options.ranges)) catch ranges.BadRanges(e) {
     fail bad_file(options.ranges, [e.message])
   }
@@ -111,7 +132,7 @@ fn run(options: Options) -> Exit {
   }
 
   review = colony.review(noted.nests, pairs, team_ranges)
-  io.with_stdout(print => print(report.write(review))) catch e {
+  io.with_stdout(print => print(report.write(review, losses_day))) catch e {
     fail Failure { exit: :output_lost, messages: ["the report is incomplete: {e.text()}"] }
   }
 

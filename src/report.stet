@@ -3,13 +3,15 @@ import time
 import ./colony { Review }
 import ./findings { Finding }
 import ./history { Egg }
+import ./losses { Shortfall }
 import ./notes { Visit }
 import ./swaps { Swap }
 
-pub fn write(review: Review) -> Text {
+pub fn write(review: Review, losses_day: time.DayNumber? = none) -> Text {
   [
     summary(review),
     laid_again(review),
+    losses_day.map(day => losses_section(review, day)) else "",
     section("Possible swaps", review.swaps.flat_map(swap => swap_lines(swap))),
     section("Suspect entries", review.findings.flat_map(finding => suspect_lines(finding))),
     section("Histories", review.findings.flat_map(finding => history_lines(finding))),
@@ -36,6 +38,25 @@ fn laid_again(review: Review) -> Text {
     .filter(finding => finding.history.has_replacement())
     .map(finding => Int(finding.nest.number))
   if nests.is_empty() { "" } else { "Laid again at {numbered("nest", nests)}.\n" }
+}
+
+fn losses_section(review: Review, day: time.DayNumber) -> Text {
+  title = "Losses on {date(day)}"
+  found = losses.on(day, review.findings)
+  if not found.is_empty() {
+    return section(title, found.flat_map(loss => loss_lines(loss)))
+  }
+
+  had_visits = review.findings.any(finding => finding.nest.visits.any(visit => visit.day == day))
+  section(title, [if had_visits { "None." } else { "No visits." }])
+}
+
+fn loss_lines(loss: Shortfall) -> List<Text> {
+  held = contents(loss.eggs, loss.chicks)
+  [
+    "Nest {loss.nest}, line {loss.entry.line}",
+    "  Noted {noted(loss.entry)}, down from {held} on {date(loss.before)}.",
+  ]
 }
 
 fn swap_lines(swap: Swap) -> List<Text> {
