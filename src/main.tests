@@ -163,7 +163,7 @@ test "both nests of a swap are revisited, and the biggest swap comes first" with
   })
 }
 
-// Runs main on a random colony in the model's small world, and returns the report.
+// Runs main on a random colony in the model's small world. Returns its report, with a day's losses.
 fn check_random_colony(seed: u64, may_lay_again: Bool = false) -> Text {
   var rng = random.new(seed)
   clutch = 1 + rng.below(2)
@@ -221,7 +221,13 @@ fn check_random_colony(seed: u64, may_lay_again: Bool = false) -> Text {
     expect check(entries, options) == result
   }
 
-  result.stdout
+  // `--losses` adds its section after the summary, and changes nothing else.
+  day = rng.between(0, 8)
+  summary_size = result.stdout.cut_text("\n\n").0.trim_end().size + 1
+  var with_losses = copy result
+  with_losses.stdout.insert(summary_size, reader.losses_section(result.stdout, day, nests, small))
+  expect check(entries, "{options} --losses {date(day)}") == with_losses
+  with_losses.stdout
 }
 
 fn repeat_warning(line: Int, first: Int) -> Text {
@@ -273,6 +279,9 @@ test "many fixed reports are true, and have every kind of sentence between them"
       "due to hatch",
       "due to leave",
       "left by",
+      "down from",
+      "None.",
+      "No visits.",
     ] {
       expect reports.count(words) > 0
     }
@@ -287,7 +296,13 @@ test "many fixed reports of nests that lay again are true" with scenarios {
       reports.add(check_random_colony(u64(seed), may_lay_again: true))
     }
 
-    for words in ["Laid again at nest ", "Laid again at nests ", "Egg 4", "Nests 8 and 9"] {
+    for words in [
+      "Laid again at nest ",
+      "Laid again at nests ",
+      "Egg 4",
+      "Nests 8 and 9",
+      "down from",
+    ] {
       expect reports.count(words) > 0
     }
   })

@@ -198,6 +198,23 @@ pub fn is_wrong(visit: Visit, lives: [Life]) -> Bool {
   visit.view == :clear and visit.eggs + visit.chicks < eggs + chicks
 }
 
+// Returns the entry that lists this nest under the day's losses, and one from the visit before.
+pub fn loss_on(day: Int, visits: [Visit], lives: [Life]) -> (Visit, Visit)? {
+  before = try visits.sorted_by(visit => visit.day).last_where(visit => visit.day < day)
+  var remaining = 0
+  for life in lives {
+    has_left = not life.is_setback and life.gone <= day
+    if life.laid <= before.day < life.gone and not has_left { remaining += 1 }
+  }
+
+  for visit in visits.sorted_by(each => each.line) {
+    if visit.day != day or visit.view == :obscured or is_wrong(visit, lives) { continue }
+    if visit.eggs + visit.chicks < remaining { return (visit, before) }
+  }
+
+  none
+}
+
 pub fn swapped(first: [Visit], second: [Visit], days: [Int]) -> (List<Visit>, List<Visit>) {
   var one = List<Visit>(), other = List<Visit>()
   for visit in first {

@@ -7,13 +7,7 @@ import ./ranges { Ranges, Span }
 
 // Takes the nests in order of number, and returns how many entries are suspect.
 pub fn check_report(text: Str, nests: [Nest], pairs: [(Int, Int)], ranges: Ranges) -> Int {
-  var report = Report {
-    swaps: section(text, "Possible swaps"),
-    suspects: section(text, "Suspect entries"),
-    histories: section(text, "Histories"),
-    ranges,
-  }
-
+  var report = Report.of(text, ranges)
   swapped = report.read_swaps(nests, pairs)
   var suspect_count = 0, to_revisit = List<Text>()
   for nest in nests {
@@ -56,6 +50,15 @@ data Report {
   histories: Section,
   ranges: Ranges,
   laid_again: List<Text> = [],  // The nests whose histories have had a replacement so far.
+}
+
+fn Report.of(text: Str, ranges: Ranges) -> Report {
+  Report {
+    swaps: section(text, "Possible swaps"),
+    suspects: section(text, "Suspect entries"),
+    histories: section(text, "Histories"),
+    ranges,
+  }
 }
 
 // The lines that haven't been read yet.
@@ -163,6 +166,28 @@ fn Report.read_alternative(edit self, suspect: Visit, suspects: [Visit], visits:
   rivals = visits.filter(visit => named.has("{date_of(visit)} (line {visit.line})"))
   expect rivals.size == named.size and not rivals.any(rival => suspects.has(rival))
   expect model.is_alternative(suspect, rivals, suspects, visits, @ranges)
+}
+
+// Losses
+
+// Returns the section that `--losses` should add to this report, going by its printed histories.
+pub fn losses_section(text: Str, day: time.DayNumber, nests: [Nest], ranges: Ranges) -> Text {
+  var report = Report.of(text, ranges), lines = ""
+  for nest in nests {
+    lives = report.read_history(nest).0
+    (entry, before) = model.loss_on(day, nest.visits, lives) else continue
+    (eggs, chicks) = model.contents(before, lives)
+    lines.add("  Nest {nest.number}, line {entry.line}\n")
+    lines.add("    Noted {in_words(entry.eggs, entry.chicks)}, ")
+    lines.add("down from {in_words(eggs, chicks)} on {date_of(before)}.\n")
+  }
+
+  if lines.is_empty() {
+    days = nests.flat_map(nest => nest.visits).map(visit => visit.day)
+    lines = if days.has(day) { "  None.\n" } else { "  No visits.\n" }
+  }
+
+  "\nLosses on {time.Date.from_day_number(day)}\n{lines}"
 }
 
 // Histories

@@ -171,12 +171,13 @@ def printed_clutch(stories):
 # The suspects are exactly the entries that the printed histories don't fit.
 histories = result.stdout.split("\nHistories\n")[1].split("  Nest ")[1:]
 assert len(histories) == nest_count
-misfits, laid_again = [], []
+misfits, laid_again, printed = [], [], []
 for nest, history in enumerate(histories):
     heading, *stories = history.splitlines()
     assert heading == (f"{nest}" if stories else f"{nest}: no eggs")
     cut = next((at for at, story in enumerate(stories) if "Replacement" in story), len(stories))
     first, second = printed_clutch(stories[:cut]), printed_clutch(stories[cut + 1 :])
+    printed.append(first + second)
     if stories[cut:]:
         assert all("lost by" in story for story in stories[:cut]), nest
         assert 10 <= second[0][0] - last_loss(first) <= 20, nest
@@ -201,3 +202,37 @@ if percent_again:
     really = {nest for nest, (_, second, _) in enumerate(truth) if second}
     found, others = len(really & {*laid_again}), len({*laid_again} - really)
     print(f"{found} of {len(really)} replacements, and {others} others")
+
+
+def in_words(eggs, chicks):
+    counts = [(eggs, "egg"), (chicks, "chick")]
+    return " and ".join(f"{n} {noun}{'s' * (n > 1)}" for n, noun in counts if n) or "an empty nest"
+
+
+def losses_at(at):
+    """Words the losses of this round of visits, going by the printed histories."""
+    before, day = days[at - 1], days[at]
+    lines = ""
+    for nest, lives in enumerate(printed):
+        eggs, chicks, view = entry = noted[nest][at]
+        held = contents(lives, before)
+        left = sum(before < gone <= day and gone - hatched >= 70 for _, hatched, gone in lives)
+        is_trusted = view == "clear" and fits(entry, contents(lives, day))
+        if is_trusted and eggs + chicks < sum(held) - left:
+            lines += f"  Nest {nest}, line {2 + at * nest_count + nest}\n"
+            lines += f"    Noted {in_words(eggs, chicks)}, down from {in_words(*held)}"
+            lines += f" on {first_visit + datetime.timedelta(before)}.\n"
+    return lines
+
+
+# `--losses` adds its section and nothing else, on a day of hatching and on one of leaving.
+summary, rest = result.stdout.split("\n\n", 1)
+for at in 51 // interval, 120 // interval:
+    date = first_visit + datetime.timedelta(days[at])
+    lines = losses_at(at) or "  None.\n"
+    began = time.monotonic()
+    option = ["--losses", f"{date}"]
+    asked = subprocess.run(command + option, capture_output=True, text=True, timeout=300)
+    assert (asked.returncode, asked.stderr) == (result.returncode, result.stderr)
+    assert asked.stdout == f"{summary}\n\nLosses on {date}\n{lines}\n{rest}"
+    print(f"{lines.count('Nest')} losses on {date}. It took {time.monotonic() - began:.1f} s.")
