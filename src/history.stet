@@ -31,7 +31,7 @@ pub fn Egg.is_chick_on(self, day: Int) -> Bool { @opened <= day < @gone }
 pub fn Egg.is_lost(self) -> Bool { @fate != :fledges and @gone < forever }
 
 // It was in the nest on the first day, as an egg or a chick, and had left it by the last.
-fn Egg.leaves_between(self, first: Int, last: Int) -> Bool {
+pub fn Egg.leaves_between(self, first: Int, last: Int) -> Bool {
   @fate == :fledges and (@is_egg_on(first) or @is_chick_on(first)) and @gone <= last
 }
 

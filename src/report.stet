@@ -18,6 +18,18 @@ pub fn write(review: Review, losses_day: time.DayNumber? = none) -> Text {
   ].join("")
 }
 
+// Asking for a day's losses adds their section after the summary, and changes nothing else.
+pub proof fn losses_only_add_a_section(review: Review, day: time.DayNumber) {
+  claim if write(review) returns plain
+      and write(review, day) returns longer
+      and summary(review) returns head
+      and laid_again(review) returns more
+      and losses_section(review, day) returns added {
+    cut = head.size + more.size
+    longer.bytes == plain.bytes[..cut] + added.bytes + plain.bytes[cut..]
+  }
+}
+
 fn section(title: Str, lines: [Text]) -> Text {
   if lines.is_empty() { "" } else { "\n{title}\n" + lines.map(line => "  {line}\n").join("") }
 }
