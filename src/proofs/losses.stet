@@ -6,7 +6,7 @@ proof fn what_should_remain(history: History, before: Int, day: Int) {
     == history.eggs_on(before) + history.chicks_on(before) - history.left_between(before, day)
 
   counts_in_clutch(history.first, before, day)
-  counts_in_clutch(history.replacement, before, day)
+  counts_in_clutch(history.replacement, before, day)  // The same goes for a second clutch.
 }
 
 proof fn a_shortfall_means_a_loss(history: History, before: Int, day: time.DayNumber) {
@@ -19,7 +19,7 @@ proof fn a_shortfall_means_a_loss(history: History, before: Int, day: time.DayNu
   }
 
   stays_unless_lost(history.first, before, day)
-  stays_unless_lost(history.replacement, before, day)
+  stays_unless_lost(history.replacement, before, day)  // The same goes for a second clutch.
 }
 
 proof fn counts_in_clutch(clutch: Clutch, before: Int, day: Int) {
