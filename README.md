@@ -45,6 +45,29 @@ It exits with 0 if nothing is suspect, 1 if something is, 2 if the input can't b
 report couldn't be written. Warnings go to standard error, and only when no input is refused. They
 change neither the report nor the exit code.
 
+## A day's losses
+To see where to look for the cause of a loss, add `--losses DATE`:
+
+    tmp/nestcheck example/notes.csv --ranges example/ranges.txt --losses 2026-11-10
+
+That adds one section, straight after the summary, and changes nothing else:
+
+    Losses on 2026-11-10
+      Nest 14, line 13
+        Noted an empty nest, down from 2 eggs on 2026-11-06.
+
+A nest is listed if a clear view that day notes fewer eggs and chicks, added together, than its
+history has at its visit before, which is its latest earlier date in the notes.
+- Those that have left since are taken off before comparing, though "down from" still shows them.
+- Suspect entries are passed over. So are obscured views, which never prove a loss. Of several
+  entries that show one, the lowest line is named.
+- If no nest is listed, the section says `None.`, or `No visits.` if no entry has that date.
+- DATE may be any day, since later entries still count toward the histories. One that isn't a real
+  date, written as in the notes, is refused with exit code 2.
+- Not every loss in a history gets listed. A new egg can make up the total. And a loss before a
+  replacement may be dated on or before an obscured visit, so that the next clear view is down from
+  nothing.
+
 ## What it reads
 **The notes** are one season's, in CSV, with a row for each visit to a nest, in any order. Other
 columns are ignored. If a sitting adult hid the contents, the view is `obscured`, and the counts are
@@ -135,6 +158,11 @@ For any entries and ranges, once they've been read:
 - Every pair of neighbors is tried, which without a list is every two nests with consecutive numbers.
   No swap that's found is dropped, and those that clear up the most come first.
 - The nests to look at again are exactly those that have a suspect or are in a swap.
+- The losses that are found for a day are exactly those that the rule above gives, each with the
+  lowest line, the visit before and what the history has then.
+- Each of those rests on a clear view that isn't suspect, and its history has an egg or a chick that
+  was lost since the visit before. So hatching or leaving alone never makes one.
+- `--losses` adds its section after the summary, and changes no other byte of the report.
 - All the nests that were read are reviewed, and the report is written from that review. Once it's
   printed, the verdict for the exit code is 0 exactly when every nest's notes could all be true. Then
   there are no swaps either.
@@ -152,6 +180,8 @@ Parts of reading are proved too:
   every history of a small world. A script reads back the histories, suspects and nests to revisit of
   a made-up colony of 1,000 nests, and of one of 400 where some lay again. Both check which nests are
   said to have laid again, and which view of the empty nest is named.
+- **The words of a day's losses,** the nests' order as printed, the choice between `None.` and `No
+  visits.`, and that the option leaves the warnings alone. The same tests and scripts check these.
 - **What "keeps to the ranges", "possible" and "fits" mean.** The proofs share those definitions
   with the code. The model has its own.
 - **Finding the swaps that help, and which days they name.** In the model's world, no single run of
