@@ -65,8 +65,8 @@ history has at its visit before, which is its latest earlier date in the notes.
 - DATE may be any day, since later entries still count toward the histories. One that isn't a real
   date, written as in the notes, is refused with exit code 2.
 - Not every loss in a history gets listed. A new egg can make up the total. And a loss before a
-  replacement may be dated on or before an obscured visit, so that the next clear view is down from
-  nothing.
+  replacement may be dated on or before an obscured or suspect visit, so that the next clear view is
+  down from nothing.
 
 ## What it reads
 **The notes** are one season's, in CSV, with a row for each visit to a nest, in any order. Other
@@ -180,8 +180,8 @@ Parts of reading are proved too:
   every history of a small world. A script reads back the histories, suspects and nests to revisit of
   a made-up colony of 1,000 nests, and of one of 400 where some lay again. Both check which nests are
   said to have laid again, and which view of the empty nest is named.
-- **The words of a day's losses,** the nests' order as printed, the choice between `None.` and `No
-  visits.`, and that the option leaves the warnings alone. The same tests and scripts check these.
+- **The words of a day's losses,** the nests' order as printed, the choice between `None.` and
+  `No visits.`, and that the option leaves the warnings alone. The same tests and scripts check them.
 - **What "keeps to the ranges", "possible" and "fits" mean.** The proofs share those definitions
   with the code. The model has its own.
 - **Finding the swaps that help, and which days they name.** In the model's world, no single run of
