@@ -140,46 +140,60 @@ required column.
   entry the suspect.
 
 ## What's proved
-For any entries and ranges, once they've been read:
+These hold for any entries and ranges, once they've been read. They're about what the program finds.
+That the report then prints all of it, and rightly, is only tested.
+
+A history is *possible* if it keeps to the ranges and to the rules above for a replacement. The
+proposed one may not be what really happened. It can have an egg that nobody saw, or take a chick that
+left for one that was lost. And true notes can be suspect, as when a nest lays again without having
+been seen empty.
+
+**Histories and suspects**
 - Each chick comes from exactly one earlier egg, and each history keeps to the ranges.
-- No possible history, of one clutch or two, needs fewer corrections, so notes that could all be true
-  are never suspect. The suspects are exactly the entries that don't fit.
+- The suspects are exactly the entries that don't fit the history, and no possible history has fewer.
+- A suspect gets an alternative exactly when a possible history fits it, with no more suspects in all.
+  The entries named are those that would then become suspect.
+- An obscured view is only a minimum. A nest that's only been seen obscured has no losses and no
+  replacement.
+- Every loss is dated to a clear view that isn't suspect, except where the ranges need a loss before a
+  replacement to be earlier.
 - A replacement only follows a first clutch that was seen and wholly lost, and a clear view of the
   empty nest that isn't suspect.
 - Adding `relaying` never gives a nest more suspects, and changes its history only if it gives fewer.
-- An obscured view is only a minimum. Every loss is dated to a clear view that isn't suspect, unless
-  it comes before a replacement and a day later would be too close to the next egg, or make the chick
-  old enough to leave. A nest that's only been seen obscured has no losses and no replacement.
-- A suspect has an alternative exactly when some possible history fits it and needs no more
-  corrections. The entries named are just those that one such history newly doubts.
-- A suggested swap is between neighbors, on days when both were visited. Both of its counts are
-  right, and the second is lower. A replacement only counts toward the second if its nest's swapped
-  entries bear it out.
-- Every pair of neighbors is tried, which without a list is every two nests with consecutive numbers.
-  No swap that's found is dropped, and those that clear up the most come first.
-- The nests to look at again are exactly those that have a suspect or are in a swap.
-- The losses that are found for a day are exactly those that the rule above gives, each with the
-  lowest line, the visit before and what the history has then.
-- Each of those rests on a clear view that isn't suspect, and its history has an egg or a chick that
-  was lost since the visit before. So hatching or leaving alone never makes one.
-- `--losses` adds its section after the summary, and changes no other byte of the report.
-- All the nests that were read are reviewed, and the report is written from that review. Once it's
-  printed, the verdict for the exit code is 0 exactly when every nest's notes could all be true. Then
-  there are no swaps either.
 
-Parts of reading are proved too:
-- A CSV file gives as many entries as it has lines below its header, leaving out those skipped as
-  blank, or else it's refused. Each entry is filed once, under its own nest, in order of date.
-- If the ranges that were read have a season, no entry outside it is reviewed.
-- The nests that are found to have no notes are exactly the listed ones that have none, each once and
-  in rising order. There's no warning of any kind if an input is refused.
+**Swaps**
+- A suggested swap is between neighbors, on days when both were visited. Its counts of contradictions,
+  before and after, are right, and the second is lower.
+- Every pair of neighbors is tried, and every swap that's found is kept, with those that clear up the
+  most first. That a helpful swap is found at all is only tested.
+
+**A day's losses**
+- The nests, lines and counts that are found are exactly those that the rule above gives.
+- Each rests on a clear view that isn't suspect, and on an egg or a chick that the history has as lost
+  since the visit before. What the history has as hatching or leaving never counts.
+- `--losses` adds its section after the summary, and changes nothing else in the report.
+
+**The whole run**
+- Every nest that was read is checked. The nests to look at again are exactly those that have a
+  suspect or are in a swap.
+- Once the report is printed, the exit code that's chosen is 0 if a possible history fits all of each
+  nest's entries, and 1 if not. With 0, there are no swaps either.
+
+**Parts of reading**
+- A CSV file gives as many rows as it has lines below its header, leaving out blank ones, or else it's
+  refused. Grouping the entries puts each under its own nest, once, in order of date. That nothing is
+  lost between those two steps is only tested.
+- If the ranges have a season, no entry outside it is used.
+- The listed neighbors that are found to have no notes are exactly those that have none, each once and
+  in rising order.
+- There's no warning if an input is refused.
 
 ## What's only tested
-- **The report's words,** except that a date is spelled as the right day. Tests read random reports
-  back from their text, and check every date, count, line number and nest against a model that lists
-  every history of a small world. A script reads back the histories, suspects and nests to revisit of
-  a made-up colony of 1,000 nests, and of one of 400 where some lay again. Both check which nests are
-  said to have laid again, and which view of the empty nest is named.
+- **All that the report prints,** except that a date is spelled as the right day. Tests read random
+  reports back from their text, and check every date, count, line number and nest against a model that
+  lists every history of a small world. A script reads back the histories, suspects and nests to
+  revisit of a made-up colony of 1,000 nests, and of one of 400 where some lay again. Both check which
+  nests are said to have laid again, and which view of the empty nest is named.
 - **The words of a day's losses,** the nests' order as printed, the choice between `None.` and
   `No visits.`, and that the option leaves the warnings alone. The same tests and scripts check them.
 - **What "keeps to the ranges", "possible" and "fits" mean.** The proofs share those definitions
@@ -187,8 +201,8 @@ Parts of reading are proved too:
 - **Finding the swaps that help, and which days they name.** In the model's world, no single run of
   days would help more than what's suggested, and the shorter swaps that NOTES.md lists would all do
   worse. Two mix-ups that only help when both are undone can be missed.
-- **The rest of reading:** the ranges, the separator, what a cell says, which lines are blank, and
-  that each bad line is named.
+- **The rest of reading:** that a sound file is accepted, the ranges, the list of neighbors, the
+  separator, what a cell says, which lines are blank, and that each bad line is named.
 - **That a season accepts the entries inside it,** and then changes nothing in the report.
 - **The warnings:** which rows repeat, and that each warning is printed, in the right words.
 - **That the program ends, and without a panic.** Arithmetic and indexes are checked as it runs,
