@@ -84,3 +84,80 @@ The open question in NOTES.md, on obscured views, looks rightly decided. SPEC.md
 - **Size:** 15,000 nests of 50 visits with `relaying` took 17 s. Wrong ranges, exchanged columns, two
   seasons in one file and clutches of 3 and 4 were timed too. With daily visits and 3 entries in 100
   miscounted, 40 nests took 28 s.
+
+## 2027-01-09, a second look
+This looked where the review above didn't. One more bug was found, which is also about time. No wrong
+answer, lost entry or panic was found. The bug above is still open.
+
+### Bug: two nests that are swapped on every other visit hold up the report for minutes
+**Input.** Two workers take turns, and one has nests 1 and 2 the wrong way round. That's the slip that
+swaps are for. Unlike above, each nest has just one entry a day. Use example/ranges.txt, and the notes
+that this prints, given the days between visits:
+
+    import datetime, sys
+    nests = [[(10, 45, 125), (13, 48, 128)], [(20, 55, 135)]]
+    print("nest,date,eggs,chicks,view")
+    for visit, day in enumerate(range(0, 150, int(sys.argv[1]))):
+        date = datetime.date(2026, 10, 20) + datetime.timedelta(day)
+        for nest, lives in zip((2, 1) if visit % 2 else (1, 2), nests):
+            eggs = sum(laid <= day < hatched for laid, hatched, _ in lives)
+            chicks = sum(hatched <= day < gone for _, hatched, gone in lives)
+            print(f"{nest},{date},{eggs},{chicks},clear")
+
+**Right answer.** A report in seconds, with a swap that clears every contradiction. README.md gives
+about 2 seconds a nest for pure noise, and 31 seconds for 400 nests that are visited daily. Rightly
+numbered, the daily notes take under 0.1 s, and with 60 days in a row swapped, 2 s.
+
+**What it did.** It gives no warning, and prints nothing until it's done. Where it finished, the swap
+cleared every contradiction.
+
+| Days between visits | Entries | Time | Without `relaying` | With no neighbors listed |
+|-|-|-|-|-|
+| 3 | 100 | 14 s | 5 s | 0.2 s |
+| 2 | 150 | 107 s | 51 s | 0.9 s |
+| 1 | 300 | stopped after 9 minutes | stopped after 9 minutes | 18 s |
+
+Daily notes of two nests were also slow in these cases, so try a fix on them too:
+- With every third visit swapped, they took 96 s.
+- With nothing swapped, and nest 2 truly raising three chicks, they took 49 s. Its lives were nest
+  1's and `(16, 51, 131)`. Alone, that nest takes 0.1 s.
+- With nothing swapped, and chicks that wander, so that each count of them after day 75 is drawn from
+  0 to the true one, they took 81 s.
+
+### For the owner to decide
+These follow the written rules. The ranges are the example's, and views are clear unless noted.
+
+1. **A loss can be listed for an entry that the same report would swap.** Nest 1 has 2 eggs on 11-06
+   and 11-10. Nest 2 has 1 egg on those days and on 11-02. Swap their entries for 11-14. The swap is
+   suggested, but nest 1's entry isn't suspect, so `--losses 2026-11-14` lists it, with no hint.
+2. **Blank obscured views make a history say "hatched" and "left".** Take 2 eggs on 11-06, and blank
+   obscured views on 12-20 and 03-20. Both eggs are given as hatched and left, though no chick was
+   ever seen. A nest that has only blank obscured views is given as "no eggs".
+3. **A late nest with true notes can get a convincing swap.** In the script above, with visits every
+   third day and nothing swapped, give nest 2 the lives `(50, 85, 160)` and `(53, 88, 163)`. It lays
+   nine days after `first-egg` ends. Swapping 11-16 "would cut their contradictions from 8 to 1",
+   since next door's eggs then pass for a lost first clutch. Nothing mentions `first-egg`.
+4. **An old chick's loss can pass for leaving, and its sibling's leaving for a loss.** With true notes
+   of 1,000 nests, every third day and checked each evening, 708 losses were listed and 29 weren't.
+   Of those, 21 were chicks lost at 62 to 69 days. The reverse is rare. With daily visits, and the
+   lives `(11, 45, 115)` and `(14, 49, 116)`, the whole season's notes list the first one's leaving on
+   02-12. README.md names the reverse, but doesn't say that a lost chick can be taken to have left.
+5. **Neighbors can be dropped without a word.** A list with only its header turns off all swaps, and
+   one with the columns `nest,neighbor,neighbor 2` loses the pairs in its third column.
+
+### What was tried
+- **Printing, with odd ranges:** 490,000 random nests with clutches of 1 to 3, short or exact ranges,
+  double visits and wrong counts. Each printed history kept to `incubation` and `leaving`, and misfit
+  exactly the listed suspects. No egg was called overdue too soon.
+- **Losses against what really happened,** and not against the rule: eight runs through a season of
+  1,000 nests with true notes. Of about 4,800 listed, only the one in point 4 was no loss.
+- **Swaps against every set of days:** 5,983 pairs with two or three days swapped at random, and
+  something suspect. The counts were always right. 48 swaps were missed, 21 cleared only some of the
+  contradictions, and 48 named more days than were swapped. That fits README.md's "rarely".
+- **The command:** repeated, empty and missing arguments, pipes, a pipe that stalls for 35 s, a closed
+  output, the report as input, and one core. An option that's given twice takes its last value. All 24
+  given cases pass.
+- **Other colonies and slips:** 400 nests with mostly obscured views, a clutch of 1 or 3, wide ranges,
+  numbers off by one, or a wrong month or year took 15 s at most, and 31 s with every obscured view
+  typed as clear. Visits every third day for a whole year, with `relaying 7 to 120`, took 20 s for 100
+  nests.
