@@ -5,6 +5,7 @@ import time
 import ./findings { Finding }
 import ./history { Clutch, Egg, History }
 import ./notes { NestNumber, Visit }
+import ./ranges { Ranges }
 
 // An entry that notes less than its nest held at the visit before. `eggs` and `chicks` are what the
 // history has on the day of that visit, including any that have left since.
@@ -78,6 +79,23 @@ pub fn on(day: time.DayNumber, findings: [Finding]) -> List<Shortfall> {
   }
 
   findings.filter_map(finding => shortfall(finding, day))
+}
+
+// Whatever blank views a nest has besides its other entries, a history's losses are listed alike.
+pub proof fn blank_views_change_no_loss(one: Finding, other: Finding, day: time.DayNumber) {
+  require one.nest.number == other.nest.number and one.history == other.history
+  require one.nest.visits.filter(visit => not visit.is_blank())
+    == other.nest.visits.filter(visit => not visit.is_blank())
+
+  claim shortfall(one, day) == shortfall(other, day)
+}
+
+// A nest that laid again has a loss listed on some day.
+pub proof fn a_replaced_clutch_is_listed(finding: Finding, ranges: Ranges) {
+  require finding.history.is_possible(ranges, finding.nest.visits)
+    and finding.history.has_replacement()
+
+  claim any visit in finding.nest.visits { has_loss(finding, visit.day) }
 }
 
 fn shortfall(finding: Finding, day: time.DayNumber) -> Shortfall? {

@@ -1,3 +1,5 @@
+import random
+import ./model
 import ./notes { Nest }
 import ./samples { clear, obscured, relaying }
 
@@ -81,4 +83,29 @@ test "a loss that a new egg makes up for isn't listed" {
 test "a loss that relaying dates before an obscured visit isn't listed after it" {
   visits = [clear(0, 2, 0), clear(3, 2, 0), obscured(9, 0, 0), clear(12, 0, 0), clear(15, 1, 0)]
   expect loss_on(12, visits + [clear(18, 2, 0)]) is none
+}
+
+fn listed_on_any_day(finding: Finding) -> List<Shortfall> {
+  List.filled_by(8, day => on(u8(day), [finding])).flat_map(losses => losses)
+}
+
+test "a blank view on any day changes no loss, and a nest that laid again has one" {
+  set_time_limit(120s)
+  var replaced = 0
+  for seed in 0..1000 {
+    var rng = random.new(seed)
+    ranges = model.with_relaying(edit rng, model.small_ranges(edit rng, 2))
+    visits = model.relaying_visits(edit rng, 2)
+    finding = findings.examine(Nest { number: 1, visits }, ranges)
+    listed = listed_on_any_day(finding)
+    if finding.history.has_replacement() {
+      expect not listed.is_empty()
+      replaced += 1
+    }
+
+    with_blank = Nest { number: 1, visits: visits + [obscured(u16(rng.below(8)), 0, 0)] }
+    expect listed_on_any_day(findings.examine(with_blank, ranges)) == listed
+  }
+
+  expect replaced > 100
 }

@@ -16,6 +16,9 @@ pub data Visit { line: Size, day: time.DayNumber, eggs: Count, chicks: Count, vi
 pub fn Visit.notes_egg_or_chick(self) -> Bool { @eggs > 0 or @chicks > 0 }
 pub fn Visit.shows_empty_nest(self) -> Bool { @view == :clear and not @notes_egg_or_chick() }
 
+// A blank view fits any history, so it says nothing about the nest.
+pub fn Visit.is_blank(self) -> Bool { @view == :obscured and not @notes_egg_or_chick() }
+
 pub data Nest { number: NestNumber, visits: List<Visit> }
 
 // A line whose cells all equal those of an earlier one. `first` is the earliest of those.
