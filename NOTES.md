@@ -1,9 +1,7 @@
 # Notes
 
 ## Open questions about the spec
-- **Should `--losses` list a nest on an obscured view?** By the ticket's words it would, whenever a
-  sitting adult hides an egg. That breaks rule 4, so only a clear view gets a nest listed, or is the
-  line that's named. A day with only obscured views says `None.`
+None.
 
 ## Rules that must always hold
 1. Every chick comes from exactly one earlier egg, and every proposed history keeps to the team's
@@ -28,6 +26,8 @@
 12. `--losses` changes nothing else in the report, nor the warnings, nor the exit code.
 13. Hatching, and a chick's leaving, are never listed as losses.
 14. No loss is listed on the word of a suspect entry.
+15. Adding a blank view never changes which losses are listed.
+16. A nest that laid again has a loss listed on some day.
 
 ## Other rules
 - One correction is one entry, whether one of its counts is wrong or both, and by however much. A
@@ -62,7 +62,7 @@
   days but for one, or all the other days. Other shorter ones may be missed.
 - Each pair of neighbors gets at most one swap, judged on the notes as written, so a nest may be in
   two that compete. Suspects and histories are also those of the notes as written.
-- For `--losses`, the visit before may be obscured or suspect, and a day whose entries are all
-  obscured or suspect still had visits. A day outside the season isn't refused.
+- For `--losses`, a day whose entries are all obscured or suspect still had visits, and says `None.`
+  A day outside the season isn't refused.
 - An egg that was there at the visit before, and has since hatched and left, is taken off as a chick
   that left is.

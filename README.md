@@ -57,21 +57,23 @@ That adds one section, straight after the summary, and changes nothing else:
         Noted an empty nest, down from 2 eggs on 2026-11-06.
 
 A nest is listed if a clear view that day notes fewer eggs and chicks, added together, than its
-history has at its visit before, which is its latest earlier date in the notes.
+history has at its visit before. That's its latest earlier date with an entry that's neither suspect
+nor a blank view, and a nest that has none isn't listed.
+- "Down from" gives what the history has on that date, which may include an egg that nobody saw.
 - Those that have left since are taken off before comparing, though "down from" still shows them.
 - Suspect entries are passed over. So are obscured views, which never prove a loss. Of several
   entries that show one, the lowest line is named.
 - If no nest is listed, the section says `None.`, or `No visits.` if no entry has that date.
 - DATE may be any day, since later entries still count toward the histories. One that isn't a real
   date, written as in the notes, is refused with exit code 2.
-- Not every loss in a history gets listed. A new egg can make up the total. And a loss before a
-  replacement may be dated on or before an obscured or suspect visit, so that the next clear view is
-  down from nothing.
+- Not every loss in a history gets listed. A new egg can make up the total, or the history may have
+  an egg that wasn't there at the visit before. But a nest that laid again is listed on some day.
 
 ## What it reads
 **The notes** are one season's, in CSV, with a row for each visit to a nest, in any order. Other
 columns are ignored. If a sitting adult hid the contents, the view is `obscured`, and the counts are
-only minimums, which may be left blank.
+only minimums, which may be left blank. A *blank view* is an obscured one that notes no egg and no
+chick, by blanks or by zeros.
 
     nest,date,eggs,chicks,view
     11,2026-12-14,0,2,clear
@@ -171,6 +173,9 @@ been seen empty.
 - The nests, lines and counts that are found are exactly those that the rule above gives.
 - Each rests on a clear view that isn't suspect, and on an egg or a chick that the history has as lost
   since the visit before. What the history has as hatching or leaving never counts.
+- A nest that laid again has a loss listed on some day.
+- Given a nest's history, its blank views make no difference to the losses. That they don't change
+  which of several equally good histories is proposed is only tested.
 - `--losses` adds its section after the summary, and changes nothing else in the report.
 
 **The whole run**

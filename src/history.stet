@@ -160,6 +160,9 @@ pub fn History.fits(self, visit: Visit) -> Bool {
   agrees(visit, @eggs_on(visit.day), @chicks_on(visit.day))
 }
 
+// The entry is neither suspect nor a blank view, so it tells something true about the nest.
+pub fn History.rests_on(self, visit: Visit) -> Bool { @fits(visit) and not visit.is_blank() }
+
 // How many entries would have to be wrong for this history to be true.
 pub fn History.corrections(self, visits: [Visit]) -> Size {
   visits.count(visit => not @fits(visit))

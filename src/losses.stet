@@ -3,7 +3,7 @@ part proofs/losses
 
 import time
 import ./findings { Finding }
-import ./history { Clutch, Egg, History }
+import ./history { Clutch, Egg, History, laid_in_order, one_clutch_at_a_time }
 import ./notes { NestNumber, Visit }
 import ./ranges { Ranges }
 
@@ -17,10 +17,16 @@ pub data Shortfall {
   chicks: Int,
 }
 
-spec fn is_visit_before(before: Int, day: Int, visits: [Visit]) -> Bool {
+// The entry is neither suspect nor a blank view.
+spec fn is_telling(entry: Visit, history: History) -> Bool {
+  history.fits(entry) and (entry.view == :clear or entry.eggs + entry.chicks > 0)
+}
+
+spec fn is_visit_before(before: Int, day: Int, finding: Finding) -> Bool {
+  visits = finding.nest.visits
   before < day
-    and visits.any(visit => visit.day == before)
-    and not visits.any(visit => before < visit.day < day)
+    and visits.any(visit => visit.day == before and is_telling(visit, finding.history))
+    and not visits.any(visit => before < visit.day < day and is_telling(visit, finding.history))
 }
 
 spec fn is_in_nest(egg: Egg, day: Int) -> Bool { egg.is_egg_on(day) or egg.is_chick_on(day) }
@@ -39,7 +45,7 @@ spec fn shows_loss(entry: Visit, history: History, before: Int, day: Int) -> Boo
 
 spec fn has_loss(finding: Finding, day: Int) -> Bool {
   any earlier in finding.nest.visits {
-    is_visit_before(earlier.day, day, finding.nest.visits)
+    is_visit_before(earlier.day, day, finding)
       and finding.nest.visits.any(entry => shows_loss(entry, finding.history, earlier.day, day))
   }
 }
@@ -47,7 +53,7 @@ spec fn has_loss(finding: Finding, day: Int) -> Bool {
 // It names the lowest line that shows the loss, and what the nest held at the visit before.
 spec fn Shortfall.is_right_about(self, finding: Finding, day: Int) -> Bool {
   @nest == finding.nest.number
-    and is_visit_before(@before, day, finding.nest.visits)
+    and is_visit_before(@before, day, finding)
     and @eggs == finding.history.eggs_on(@before)
     and @chicks == finding.history.chicks_on(@before)
     and finding.nest.visits.has(@entry)
@@ -84,10 +90,16 @@ pub fn on(day: time.DayNumber, findings: [Finding]) -> List<Shortfall> {
 // Whatever blank views a nest has besides its other entries, a history's losses are listed alike.
 pub proof fn blank_views_change_no_loss(one: Finding, other: Finding, day: time.DayNumber) {
   require one.nest.number == other.nest.number and one.history == other.history
-  require one.nest.visits.filter(visit => not visit.is_blank())
-    == other.nest.visits.filter(visit => not visit.is_blank())
+  require every visit in one.nest.visits { visit.is_blank() or other.nest.visits.has(visit) }
+  require every visit in other.nest.visits { visit.is_blank() or one.nest.visits.has(visit) }
 
   claim shortfall(one, day) == shortfall(other, day)
+
+  prove every before: Int {
+    is_visit_before(before, day, one) == is_visit_before(before, day, other)
+  }
+
+  prove has_loss(one, day) == has_loss(other, day)
 }
 
 // A nest that laid again has a loss listed on some day.
@@ -96,6 +108,12 @@ pub proof fn a_replaced_clutch_is_listed(finding: Finding, ranges: Ranges) {
     and finding.history.has_replacement()
 
   claim any visit in finding.nest.visits { has_loss(finding, visit.day) }
+
+  (visits, history) = (finding.nest.visits, finding.history)
+  if visits.first_where(visit => history.is_first_clutch_seen(visit)) is some(seen)
+      and visits.first_where(visit => history.is_seen_empty(visit)) is some(empty) {
+    a_sighting_leads_to_a_loss(finding, ranges, seen, empty)
+  }
 }
 
 fn shortfall(finding: Finding, day: time.DayNumber) -> Shortfall? {
@@ -105,7 +123,8 @@ fn shortfall(finding: Finding, day: time.DayNumber) -> Shortfall? {
 
   visits = finding.nest.visits
   history = finding.history
-  before = try visits.filter(visit => visit.day < day).map(visit => visit.day).max()
+  earlier = visits.filter(visit => visit.day < day and history.rests_on(visit))
+  before = try earlier.map(visit => visit.day).max()
   (eggs, chicks) = (history.eggs_on(before), history.chicks_on(before))
   expected = eggs + chicks - history.left_between(before, day)
   proof what_should_remain(history, before, day)

@@ -47,9 +47,14 @@ test "an obscured view is never listed, even beside a clear view of the loss" {
     == down_from(2, 0, 5, clear(10, 1, 0))
 }
 
-test "the visit before may be obscured or suspect, and the history says what it held" {
-  before = each(obscured(10, 0, 0), clear(10, 5, 0), clear(10, 0, 0))
-  expect loss_on(15, [clear(0, 2, 0), clear(5, 2, 0), before, clear(15, 1, 0), clear(16, 1, 0)])
+test "a blank view or a suspect entry isn't the visit before" {
+  between = each(obscured(10, 0, 0), clear(10, 5, 0), clear(10, 0, 0))
+  expect loss_on(15, [clear(0, 2, 0), clear(5, 2, 0), between, clear(15, 1, 0), clear(16, 1, 0)])
+    == down_from(2, 0, 5, clear(15, 1, 0))
+}
+
+test "the visit before may be obscured, and the history says what it held" {
+  expect loss_on(15, [clear(5, 2, 0), obscured(10, 1, 0), clear(15, 1, 0)])
     == down_from(2, 0, 10, clear(15, 1, 0))
 }
 
@@ -72,7 +77,7 @@ test "a replacement's loss is listed too" {
   expect loss_on(110, visits + [clear(60, 0, 2), clear(110, 0, 0)]) is none
 }
 
-// These two follow from comparing totals, and from taking the earlier one from the history.
+// This follows from comparing totals.
 test "a loss that a new egg makes up for isn't listed" {
   visits = [clear(0, 0, 0), clear(1, 1, 0), clear(4, 1, 0), clear(36, 1, 0), clear(38, 0, 1)]
   first_egg = findings.examine(Nest { number: 1, visits }, relaying).history.first.eggs[0]
@@ -80,9 +85,9 @@ test "a loss that a new egg makes up for isn't listed" {
   expect loss_on(36, visits) is none
 }
 
-test "a loss that relaying dates before an obscured visit isn't listed after it" {
+test "a loss that relaying dates before a blank view is listed at the next clear one" {
   visits = [clear(0, 2, 0), clear(3, 2, 0), obscured(9, 0, 0), clear(12, 0, 0), clear(15, 1, 0)]
-  expect loss_on(12, visits + [clear(18, 2, 0)]) is none
+  expect loss_on(12, visits + [clear(18, 2, 0)]) == down_from(2, 0, 3, clear(12, 0, 0))
 }
 
 fn listed_on_any_day(finding: Finding) -> List<Shortfall> {

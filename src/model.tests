@@ -198,9 +198,12 @@ pub fn is_wrong(visit: Visit, lives: [Life]) -> Bool {
   visit.view == :clear and visit.eggs + visit.chicks < eggs + chicks
 }
 
+pub fn is_blank(visit: Visit) -> Bool { visit.view == :obscured and visit.eggs + visit.chicks == 0 }
+
 // Returns the entry that lists this nest under the day's losses, and one from the visit before.
 pub fn loss_on(day: Int, visits: [Visit], lives: [Life]) -> (Visit, Visit)? {
-  before = try visits.sorted_by(visit => visit.day).last_where(visit => visit.day < day)
+  telling = visits.filter(visit => not is_wrong(visit, lives) and not is_blank(visit))
+  before = try telling.sorted_by(visit => visit.day).last_where(visit => visit.day < day)
   var remaining = 0
   for life in lives {
     has_left = not life.is_setback and life.gone <= day

@@ -19,6 +19,7 @@ percent_again = int(sys.argv[5]) if sys.argv[5:] else None
 days = range(0, 150, interval)
 first_visit = datetime.date(2026, 10, 20)
 rng = random.Random(1)
+BLANK = (0, 0, "obscured")
 
 
 def contents(lives, day):
@@ -211,12 +212,22 @@ def in_words(eggs, chicks):
 
 def losses_at(at):
     """Words the losses of this round of visits, going by the printed histories."""
-    before, day = days[at - 1], days[at]
+    day = days[at]
     lines = ""
     for nest, lives in enumerate(printed):
+        earlier = [
+            then
+            for then, entry in zip(days[:at], noted[nest])
+            if entry != BLANK and fits(entry, contents(lives, then))
+        ]
+        if not earlier:
+            continue
+        before = earlier[-1]
         eggs, chicks, view = entry = noted[nest][at]
         held = contents(lives, before)
-        left = sum(before < gone <= day and gone - hatched >= 70 for _, hatched, gone in lives)
+        left = sum(
+            laid <= before < gone <= day and gone - hatched >= 70 for laid, hatched, gone in lives
+        )
         is_trusted = view == "clear" and fits(entry, contents(lives, day))
         if is_trusted and eggs + chicks < sum(held) - left:
             lines += f"  Nest {nest}, line {2 + at * nest_count + nest}\n"
