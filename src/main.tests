@@ -316,6 +316,55 @@ test "a mistyped year doesn't turn a forecast into the past" with scenarios {
   })
 }
 
+test "blank views don't turn a forecast into the past" with scenarios {
+  with_tool(() => {
+    write_file("ranges", seasonal_ranges)
+    entries: List<Text> = [
+      "1,2026-11-06,2,0,clear", "1,2026-12-20,,,obscured", "1,2027-03-20,,,obscured",
+      "3,2026-11-06,1,0,clear", "3,2026-12-12,0,1,clear", "3,2027-03-20,0,0,obscured",
+      "5,2026-11-06,1,0,clear", "5,2026-12-20,0,1,obscured", "5,2027-03-20,,,obscured",
+    ]
+    expect check(entries) == CommandResult {
+      stdout: """
+        Checked 9 entries for 3 nests: nothing is suspect.
+
+        Histories
+          Nest 1
+            Egg 1: laid by 2026-11-04, due to hatch by 2026-12-11
+            Egg 2: laid by 2026-11-06, due to hatch by 2026-12-13
+          Nest 3
+            Egg 1: laid by 2026-11-06, hatched by 2026-12-12, due to leave by 2027-03-12
+          Nest 5
+            Egg 1: laid by 2026-11-06, hatched by 2026-12-13, due to leave by 2027-03-13
+
+        """,
+    }
+  })
+}
+
+test "a nest whose last visit was a blank view only has no eggs seen" with scenarios {
+  with_tool(() => {
+    write_file("ranges", seasonal_ranges)
+    entries: List<Text> = [
+      "1,2026-11-06,,,obscured", "1,2026-12-20,,,obscured", "3,2026-10-28,0,0,clear",
+      "3,2026-11-06,0,0,obscured", "5,2026-10-28,,,obscured", "5,2026-11-06,0,0,clear",
+      "7,2026-11-06,0,0,clear", "7,2026-11-06,,,obscured",
+    ]
+    expect check(entries) == CommandResult {
+      stdout: """
+        Checked 8 entries for 4 nests: nothing is suspect.
+
+        Histories
+          Nest 1: no eggs seen
+          Nest 3: no eggs seen
+          Nest 5: no eggs
+          Nest 7: no eggs
+
+        """,
+    }
+  })
+}
+
 // The ranges that the example has, without its dates.
 const example_ranges = "clutch 2\nlaying 2 to 4\nincubation 34 to 37\nleaving 70 to 90\n"
 
