@@ -227,7 +227,17 @@ fn check_random_colony(seed: u64, may_lay_again: Bool = false) -> Text {
   var with_losses = copy result
   with_losses.stdout.insert(summary_size, reader.losses_section(result.stdout, day, nests, small))
   expect check(entries, "{options} --losses {date(day)}") == with_losses
+
+  // Blank views, however late, change no loss and nothing that's said of an egg.
+  write_file("ranges", ranges_file(small))
+  blanks = nests.map(nest => "{nest.number},{date(rng.below(16))},,,obscured")
+  with_blanks = check(entries + blanks, "{options} --losses {date(day)}")
+  expect eggs_and_losses(with_blanks.stdout) == eggs_and_losses(with_losses.stdout)
   with_losses.stdout
+}
+
+fn eggs_and_losses(report: Str) -> List<Str> {
+  report.lines().filter(line => line.contains("Egg ") or line.contains("down from"))
 }
 
 fn repeat_warning(line: Int, first: Int) -> Text {
@@ -271,7 +281,8 @@ test "many fixed reports are true, and have every kind of sentence between them"
       "Noted at least",
       "wrong on",
       ") and ",
-      "no eggs",
+      "no eggs\n",
+      "no eggs seen",
       "Egg 2",
       "overdue",
       ", lost by",

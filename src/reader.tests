@@ -204,7 +204,7 @@ fn Report.read_history(edit self, nest: Nest) -> (List<Life>, Int) {
   first = @read_stories(0)
   named_view = @histories.next_after("Replacement clutch, after the nest was seen empty on ")
   second = @read_stories(first.size)
-  expect heading == "{nest.number}{if first.is_empty() { ": no eggs" } else { "" }}"
+  expect heading == "{nest.number}{if first.is_empty() { no_eggs(nest.visits) } else { "" }}"
   expect second.is_empty() == (named_view is none)
 
   lives = (first + second).map(events => possible_life(events, @ranges))
@@ -212,7 +212,7 @@ fn Report.read_history(edit self, nest: Nest) -> (List<Life>, Int) {
   check_clutch(lives[first.size..], Ranges { ..@ranges, first_egg: none })
 
   laid_again = lives.get(first.size)?.laid
-  trusted = nest.visits.filter(visit => not model.is_wrong(visit, lives))
+  trusted = nest.visits.filter(visit => not model.is_wrong(visit, lives) and not model.is_blank(visit))
   for events in first { check_evidence(events, trusted, @ranges, laid_again) }
   for events in second { check_evidence(events, trusted, @ranges, none) }
 
@@ -224,6 +224,13 @@ fn Report.read_history(edit self, nest: Nest) -> (List<Life>, Int) {
   expect named_view == "{date_of(view)} (line {view.line})"
   @laid_again.push("{nest.number}")
   (lives, first.size)
+}
+
+// A nest is only said to have no eggs if its latest date has more than blank views.
+fn no_eggs(visits: [Visit]) -> Str {
+  looks = visits.filter(visit => not model.is_blank(visit))
+  is_hidden = visits.any(visit => looks.all(look => look.day < visit.day))
+  if is_hidden { ": no eggs seen" } else { ": no eggs" }
 }
 
 // Reads one clutch, whose eggs are numbered on from the `earlier` ones.
@@ -277,8 +284,9 @@ fn check_clutch(lives: [Life], ranges: Ranges) {
   }
 }
 
-// Only what's past is told as past, and only a clear view shows a loss. One before a replacement
-// may be dated earlier than that view, if a day later would break the ranges.
+// Nothing is told as past unless a trusted entry comes after it, and only a clear view shows a loss.
+// One before a replacement may be dated earlier than that view, if a day later would break the
+// ranges.
 fn check_evidence(events: [Event], trusted: [Visit], ranges: Ranges, laid_again: Int?) {
   today = trusted.map(visit => Int(visit.day)).max() else panic("no entry calls for this egg")
   for event in events {

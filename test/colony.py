@@ -175,7 +175,8 @@ assert len(histories) == nest_count
 misfits, laid_again, printed = [], [], []
 for nest, history in enumerate(histories):
     heading, *stories = history.splitlines()
-    assert heading == (f"{nest}" if stories else f"{nest}: no eggs")
+    no_eggs = "no eggs seen" if noted[nest][-1] == BLANK else "no eggs"
+    assert heading == (f"{nest}" if stories else f"{nest}: {no_eggs}")
     cut = next((at for at, story in enumerate(stories) if "Replacement" in story), len(stories))
     first, second = printed_clutch(stories[:cut]), printed_clutch(stories[cut + 1 :])
     printed.append(first + second)
