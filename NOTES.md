@@ -26,7 +26,7 @@ None.
 12. `--losses` changes nothing else in the report, nor the warnings, nor the exit code.
 13. Hatching, and a chick's leaving, are never listed as losses.
 14. No loss is listed on the word of a suspect entry.
-15. Adding a blank view never changes which losses are listed.
+15. Adding a blank view never changes which losses are listed, or what's said of any egg.
 16. A nest that laid again has a loss listed on some day.
 
 ## Other rules
@@ -43,8 +43,8 @@ None.
   `relaying` requires that, or if the chick would by then have been old enough to leave.
 - The line between two clutches names the earliest view of the empty nest, and of several that day,
   the lowest line.
-- The notes may start or stop at any point in a nest's season. What comes after the last entry that
-  fits is worded as due.
+- The notes may start or stop at any point in a nest's season. What comes after the last entry that's
+  neither suspect nor a blank view is worded as due.
 - A count above the clutch is suspect. A negative or missing count is refused, but for a blank in an
   obscured view. One unreadable line means no report.
 - A lone CR inside quotes is refused, as a remark of several lines is.

@@ -128,6 +128,9 @@ required column.
   the one with fewer setbacks wins.
 - Its dates are the latest that suit it, and so are worded "by". Where the ranges require it, a loss
   before a replacement is dated earlier than the clear view that shows it.
+- What comes after a nest's last entry that's neither suspect nor a blank view is worded as due.
+- A history without eggs says `no eggs seen` if all the entries on the nest's latest date are blank
+  views, and otherwise `no eggs`.
 - Laying again isn't suspect. The line between the clutches names the first view of the empty nest,
   so that it can be checked. A single miscount in a nest that has failed can pass for a replacement.
 - Without `relaying`, a replacement clutch shows up as suspect entries, and often as a swap too.
@@ -198,7 +201,8 @@ been seen empty.
   reports back from their text, and check every date, count, line number and nest against a model that
   lists every history of a small world. A script reads back the histories, suspects and nests to
   revisit of a made-up colony of 1,000 nests, and of one of 400 where some lay again. Both check which
-  nests are said to have laid again, and which view of the empty nest is named.
+  nests are said to have laid again, and which view of the empty nest is named. The random reports are
+  run again with blank views added, which must change no loss and nothing that's said of an egg.
 - **The words of a day's losses,** the nests' order as printed, the choice between `None.` and
   `No visits.`, and that the option leaves the warnings alone. The same tests and scripts check them.
 - **What "keeps to the ranges", "possible" and "fits" mean.** The proofs share those definitions

@@ -212,7 +212,8 @@ fn Report.read_history(edit self, nest: Nest) -> (List<Life>, Int) {
   check_clutch(lives[first.size..], Ranges { ..@ranges, first_egg: none })
 
   laid_again = lives.get(first.size)?.laid
-  trusted = nest.visits.filter(visit => not model.is_wrong(visit, lives) and not model.is_blank(visit))
+  trusted =
+    nest.visits.filter(visit => not model.is_wrong(visit, lives) and not model.is_blank(visit))
   for events in first { check_evidence(events, trusted, @ranges, laid_again) }
   for events in second { check_evidence(events, trusted, @ranges, none) }
 
@@ -284,9 +285,9 @@ fn check_clutch(lives: [Life], ranges: Ranges) {
   }
 }
 
-// Nothing is told as past unless a trusted entry comes after it, and only a clear view shows a loss.
-// One before a replacement may be dated earlier than that view, if a day later would break the
-// ranges.
+// Nothing is told as past unless a trusted entry comes after it, and only a clear view shows a
+// loss. One before a replacement may be dated earlier than that view, if a day later would break
+// the ranges.
 fn check_evidence(events: [Event], trusted: [Visit], ranges: Ranges, laid_again: Int?) {
   today = trusted.map(visit => Int(visit.day)).max() else panic("no entry calls for this egg")
   for event in events {

@@ -110,9 +110,9 @@ fn contents(eggs: Int, chicks: Int) -> Text {
 
 fn history_lines(finding: Finding) -> List<Text> {
   heading = "Nest {finding.nest.number}"
-  if finding.history.first.eggs.is_empty() { return ["{heading}: no eggs"] }
+  if finding.history.first.eggs.is_empty() { return ["{heading}: {no_eggs(finding.nest.visits)}"] }
 
-  last_trusted = finding.nest.visits.last_where(visit => finding.history.fits(visit))
+  last_trusted = finding.nest.visits.last_where(visit => finding.history.rests_on(visit))
     else panic("a history only has eggs if an entry that fits it calls for them")
   var lines: List<Text> = [heading]
   for index, egg in finding.history.first.eggs + finding.history.replacement.eggs {
@@ -121,6 +121,12 @@ fn history_lines(finding: Finding) -> List<Text> {
   }
 
   lines
+}
+
+// If the nest was last seen only by blank views, the adult may be sitting on eggs.
+fn no_eggs(visits: [Visit]) -> Str {
+  latest = visits.filter(visit => visit.day == visits.last()?.day)
+  if latest.all(visit => visit.is_blank()) { "no eggs seen" } else { "no eggs" }
 }
 
 // The visits are in order of date and then of line, so this names the earliest view.

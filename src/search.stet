@@ -90,8 +90,8 @@ pub fn best_history(visits: [Visit], ranges: Ranges) -> History {
     not result.has_replacement() and every egg in result.first.eggs { not egg.is_lost() }
   }
 
-  // No egg is made up for a nest that has no trusted entry. The report relies on there being one.
-  claim result.first.eggs.is_empty() or visits.any(visit => result.fits(visit))
+  // No egg is made up for a nest that has only suspects and blank views. The report relies on that.
+  claim result.first.eggs.is_empty() or visits.any(visit => result.rests_on(visit))
 
   single = best_of_one_clutch(visits, Ranges { ..ranges, relaying: none })
   history = relaying.best_below(visits, ranges, single.corrections(visits), visits) else single

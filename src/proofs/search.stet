@@ -109,11 +109,11 @@ proof fn a_replacement_has_witnesses(history: History, visits: [Visit], ranges: 
   }
 }
 
-// An empty nest would do better than a history with eggs that fits no entry.
+// An empty nest would do better than a history with eggs that fits only blank views.
 proof fn eggs_need_an_entry(history: History, visits: [Visit], ranges: Ranges) {
   require is_best(history, visits, ranges, visits)
 
-  claim history.first.eggs.is_empty() or visits.any(visit => history.fits(visit))
+  claim history.first.eggs.is_empty() or visits.any(visit => history.rests_on(visit))
 
   empty = History { first: Clutch { eggs: [] } }
   prove empty.is_possible(ranges, visits)
