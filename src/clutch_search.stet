@@ -7,6 +7,11 @@ import ./family {
 import ./history { Clutch, Egg, Loss }
 import ./notes { Visit }
 import ./ranges { Ranges }
+import ./stages
+
+// The floor from the stages takes several times as long to work out as the sure corrections. It
+// only pays if they leave room for more corrections than this.
+const little_room = 4
 
 // Fewer corrections always win. One clutch then beats two, and after that come fewer setbacks,
 // fewer eggs and later days. The last is what keeps an egg or a chick in the nest until a clear
@@ -141,6 +146,17 @@ fn Best.try_family(edit self, take loose: Family, visits: [Visit], ranges: Range
     @to_beat = cost_of(latest, visits)
     @clutch = latest
     return
+  }
+
+  if @to_beat.corrections - floor.corrections > little_room {
+    higher = Cost { ..floor, corrections: stages.corrections_needed(family, visits) }
+    prove every rival: Clutch {
+      if rival.is_possible(ranges) and family.holds(rival) { higher <= cost_of(rival, visits) }
+    } by {
+      bound_holds(family, rival, visits, ranges)
+    }
+
+    if not (higher < @to_beat) { return }
   }
 
   middle = in_doubt[in_doubt.size / 2]

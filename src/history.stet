@@ -63,7 +63,7 @@ fn Clutch.starts_in_season(self, ranges: Ranges) -> Bool {
   season.first <= egg.laid <= season.last
 }
 
-fn agrees(visit: Visit, eggs: Int, chicks: Int) -> Bool {
+pub fn agrees(visit: Visit, eggs: Int, chicks: Int) -> Bool {
   match visit.view {
     :clear => visit.eggs == eggs and visit.chicks == chicks
     :obscured => visit.eggs <= eggs and visit.chicks <= chicks

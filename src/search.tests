@@ -13,10 +13,11 @@ fn fates(visits: [Visit]) -> List<Fate> {
   best_history(visits, usual).first.eggs.map(egg => egg.fate)
 }
 
-fn check_against_model(seed: u64, clutch: Int) {
+fn check_against_model(seed: u64, clutch: Int, workers: Int = 1) {
   var rng = random.new(seed)
   ranges = model.small_ranges(edit rng, clutch)
-  visits = model.random_visits(edit rng, clutch)
+  var visits = List<Visit>()
+  for _ in 0..workers { visits += model.random_visits(edit rng, clutch) }
   history = best_history(visits, ranges)
   expect history.keeps_to(ranges)
   expect (Int(history.corrections(visits)), 0, Int(history.setbacks()))
@@ -38,6 +39,13 @@ test "it matches the model on many fixed cases, some with three eggs" {
   set_time_limit(120s)
   for seed in 0..1000 {
     check_against_model(u64(seed), if seed < 80 { 3 } else { 2 })
+  }
+}
+
+test "it matches the model where many entries contradict each other" {
+  set_time_limit(120s)
+  for seed in 0..300 {
+    check_against_model(u64(seed), if seed < 10 { 3 } else { 2 }, workers: 6)
   }
 }
 
