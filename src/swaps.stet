@@ -1,5 +1,9 @@
 // Finds the days on which two nests' notes look swapped.
-import ./history { History }
+part swap_table
+
+import parallel
+import ./history { History, dawn }
+import ./lifecycle { Costs, Lifecycle, per_correction, per_replacement }
 import ./notes { Nest, NestNumber, Visit }
 import ./ranges { Ranges }
 import ./search
@@ -260,10 +264,22 @@ fn Shape.days(self, candidates: [Int], starts: Stretch, ends: Stretch) -> (List<
 
 // Returns the best choice of this shape, or `to_beat` if none beats that.
 fn Pair.best_choice(self, shape: Shape, candidates: [Int], to_beat: Choice) -> Choice {
-  everywhere = Stretch { first: 0, last: candidates.size - 1 }
   var best = to_beat
-  @improve(edit best, shape, candidates, everywhere, everywhere)
+  var table = Lifecycle.of(
+    @ranges,
+    moves_worth_a_table(to_beat.score.contradictions, candidates.size),
+  ).map(lifecycle => Table.of(self, shape, candidates, lifecycle))
+  everywhere = Stretch { first: 0, last: candidates.size - 1 }
+  @improve(edit best, edit table, shape, candidates, everywhere, everywhere)
   best
+}
+
+// The same choice is found with a table or without, so this only decides which is quicker. A
+// table's time goes with the lifecycle's moves, and the search's roughly with this square. The
+// example's ranges have 15,000 moves, or 250,000 with a third egg. Far more would take too much
+// memory.
+fn moves_worth_a_table(contradictions: Size, candidates: Size) -> Int {
+  min(contradictions * candidates, 2300).pow(2) / 16
 }
 
 // Replaces `best` with any choice that starts in `starts` and ends in `ends`, and either scores
@@ -271,6 +287,7 @@ fn Pair.best_choice(self, shape: Shape, candidates: [Int], to_beat: Choice) -> C
 fn Pair.improve(
   self,
   edit best: Choice,
+  edit table: Table?,
   shape: Shape,
   candidates: [Int],
   starts: Stretch,
@@ -278,9 +295,32 @@ fn Pair.improve(
 ) {
   if starts.first > ends.last { return }
 
-  // Leaving out entries can't worsen a score, so long as they may still bear out a replacement. So
-  // without the days that only some of these choices have, one score is a floor for them all.
   (in_all, in_some) = shape.days(candidates, starts, ends)
+  floor = if edit table is some(scores) {
+    if in_some.is_empty() { scores.score(starts.first, ends.last) } else { scores.floor(starts) }
+  } else {
+    limit = best.score.contradictions + Int(not best.days.is_empty())
+    @floor_below(limit, in_all, in_some) else return
+  }
+
+  if (floor, max(in_all.size, 1)) >= (best.score, best.days.size) { return }
+
+  if in_some.is_empty() {
+    best = Choice { days: in_all, score: floor }
+  } else if starts.last - starts.first >= ends.last - ends.first {
+    for half in starts.halves() {
+      @improve(edit best, edit table, shape, candidates, half, ends)
+    }
+  } else {
+    for half in ends.halves() {
+      @improve(edit best, edit table, shape, candidates, starts, half)
+    }
+  }
+}
+
+// Leaving out entries can't worsen a score, so long as they may still bear out a replacement. So
+// without the days that only some choices have, one score is a floor for them all.
+fn Pair.floor_below(self, limit: Size, in_all: [Int], in_some: [Int]) -> Score? {
   certain = Pair {
     first: outside(@first, in_some),
     second: outside(@second, in_some),
@@ -288,15 +328,5 @@ fn Pair.improve(
   }
 
   unsure = if @ranges.relaying is none { [] } else { on(@first, in_some) + on(@second, in_some) }
-  limit = best.score.contradictions + Int(not best.days.is_empty())
-  floor = certain.swapped(in_all).score_below(limit, unsure) else return
-  if (floor, max(in_all.size, 1)) >= (best.score, best.days.size) { return }
-
-  if in_some.is_empty() {
-    best = Choice { days: in_all, score: floor }
-  } else if starts.last - starts.first >= ends.last - ends.first {
-    for half in starts.halves() { @improve(edit best, shape, candidates, half, ends) }
-  } else {
-    for half in ends.halves() { @improve(edit best, shape, candidates, starts, half) }
-  }
+  certain.swapped(in_all).score_below(limit, unsure)
 }

@@ -200,3 +200,61 @@ test "no shorter swap would do in many fixed cases where nests lay again" {
 
   expect long > 20
 }
+
+// Returns two nests that may lay again, and the days on which they could be swapped.
+fn random_pair(seed: u64) -> (Pair, List<Int>) {
+  var rng = random.new(seed)
+  clutch = 1 + rng.below(2)
+  var ranges = model.small_ranges(edit rng, clutch)
+  if rng.chance(0.7) { ranges = model.with_relaying(edit rng, ranges) }
+  first = model.relaying_visits(edit rng, clutch) + model.random_visits(edit rng, clutch)
+  pair = Pair { first, second: model.relaying_visits(edit rng, clutch), ranges }
+  (pair, pair.swappable_days())
+}
+
+fn table_of(pair: Pair, shape: Shape, candidates: [Int]) -> Table {
+  lifecycle = Lifecycle.of(pair.ranges, 100_000) else panic("these ranges are narrow")
+  Table.of(pair, shape, candidates, lifecycle)
+}
+
+test "a table scores every choice as the search does, and none is below its start's floor" {
+  set_time_limit(120s)
+  shape = each(Shape.all)
+  for seed in 0..200 {
+    (pair, candidates) = random_pair(u64(seed))
+    var table = table_of(pair, shape, candidates)
+    for start in 0..candidates.size {
+      for end in start..candidates.size {
+        days = if shape == :run {
+          candidates[start..=end]
+        } else {
+          [candidates[start], candidates[end]]
+        }
+
+        score = table.score(start, end)
+        expect score == pair.swapped(days).score_below(100)
+        expect table.floor(Stretch { first: start, last: start }) <= score
+      }
+    }
+  }
+}
+
+test "the same choice is found with a table as without, even of several that tie" {
+  set_time_limit(120s)
+  shape = each(Shape.all)
+  var found = 0
+  for seed in 0..1000 {
+    (pair, candidates) = random_pair(u64(seed))
+    if candidates.is_empty() { continue }
+    score = Score { contradictions: pair.contradictions(), replacements: 0, setbacks: 0 }
+    everywhere = Stretch { first: 0, last: candidates.size - 1 }
+    var searched = Choice { days: [], score }, no_table: Table? = none
+    pair.improve(edit searched, edit no_table, shape, candidates, everywhere, everywhere)
+    var tabled = Choice { days: [], score }, table: Table? = table_of(pair, shape, candidates)
+    pair.improve(edit tabled, edit table, shape, candidates, everywhere, everywhere)
+    expect tabled == searched
+    found += Int(not searched.days.is_empty())
+  }
+
+  expect found > 200
+}
