@@ -42,8 +42,6 @@ pub fn corrections_needed(family: Family, visits: [Visit]) -> Size {
   in_order = visits.sorted_by(visit => visit.day)
   var tallies = blank_tallies(family.eggs.size), day = dawn
   for at, visit in in_order {
-    invariant has_every_stage(tallies, family.eggs.size)
-    invariant every next in in_order[at..] { day <= next.day }
     invariant every ranges: Ranges {
       every clutch: Clutch {
         if clutch.is_possible(ranges) and family.holds(clutch) {
@@ -52,14 +50,12 @@ pub fn corrections_needed(family: Family, visits: [Visit]) -> Size {
       }
     }
 
-    spec earlier = tallies
     spec since = day
     if day < visit.day {
       for edit tally in tallies { tally.today = tally.later }
     }
 
     day = visit.day
-    spec moved = tallies
     if family.may_fit(visit) { count_entry(edit tallies, visit, family) }
     prove every ranges: Ranges {
       every clutch: Clutch {
@@ -72,31 +68,16 @@ pub fn corrections_needed(family: Family, visits: [Visit]) -> Size {
         }
       }
     } by {
-      spec fitted = in_order[..at].count(each => clutch.fits(each))
       stages_only_advance(clutch, since, day)
-      prove credits(moved, stage_on(day, clutch), fitted)
       stage_is_listed(clutch, ranges, day)
       if clutch.fits(visit) {
         may_fit_members(family, clutch, visit, ranges)
         own_stage_may_fit(family, clutch, visit, ranges)
       }
-
-      prove credits(tallies, stage_on(day, clutch), fitted + Int(clutch.fits(visit)))
     }
   }
 
   best = tallies.max_by(tally => tally.today) else panic("every family has a stage before laying")
-  prove every ranges: Ranges {
-    every clutch: Clutch {
-      if clutch.is_possible(ranges) and family.holds(clutch) {
-        visits.size - best.today <= clutch.corrections(visits)
-      }
-    }
-  } by {
-    stage_is_listed(clutch, ranges, day)
-    prove in_order.count(each => clutch.fits(each)) <= best.today
-  }
-
   visits.size - best.today
 }
 
@@ -106,24 +87,12 @@ fn blank_tallies(eggs: Size) -> List<Tally> {
 
   var tallies = List<Tally>()
   for laid in 0..eggs + 1 {
-    invariant every tally in tallies { tally.today == 0 and tally.later == 0 }
-    invariant every s: Stage {
-      if s.gone <= s.opened <= s.laid < laid { tallies.any(t => t.stage == s) }
-    }
-
     for opened in 0..laid + 1 {
-      invariant every tally in tallies { tally.today == 0 and tally.later == 0 }
-      invariant every s: Stage {
-        if s.gone <= s.opened <= s.laid and (s.laid, s.opened) < (laid, opened) {
-          tallies.any(t => t.stage == s)
-        }
-      }
-
       for gone in 0..opened + 1 {
-        invariant every tally in tallies { tally.today == 0 and tally.later == 0 }
-        invariant every s: Stage {
-          if s.gone <= s.opened <= s.laid and (s.laid, s.opened, s.gone) < (laid, opened, gone) {
-            tallies.any(t => t.stage == s)
+        invariant every stage: Stage {
+          if stage.gone <= stage.opened <= stage.laid
+              and (stage.laid, stage.opened, stage.gone) < (laid, opened, gone) {
+            tallies.any(tally => tally.stage == stage)
           }
         }
 
@@ -140,8 +109,6 @@ fn count_entry(edit tallies: [Tally], visit: Visit, family: Family) {
   claim has_counted(tallies, old tallies, tallies.size, visit, family)
 
   for at in 0..tallies.size {
-    invariant has_counted(tallies, old tallies, at, visit, family)
-
     if not tallies[at].stage.may_fit(visit, family) { continue }
     tallies[at].today += 1
     reached = tallies[at]

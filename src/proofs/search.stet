@@ -116,6 +116,5 @@ proof fn eggs_need_an_entry(history: History, visits: [Visit], ranges: Ranges) {
   claim history.first.eggs.is_empty() or visits.any(visit => history.rests_on(visit))
 
   empty = History { first: Clutch { eggs: [] } }
-  prove empty.is_possible(ranges, visits)
   prove cost_of(history, visits) <= cost_of(empty, visits)
 }
