@@ -275,11 +275,11 @@ fn Pair.best_choice(self, shape: Shape, candidates: [Int], to_beat: Choice) -> C
 }
 
 // The same choice is found with a table or without, so this only decides which is quicker. A
-// table's time goes with the lifecycle's moves, and the search's roughly with this square. The
+// table's time goes with the lifecycle's moves, and the search's roughly with this cube. The
 // example's ranges have 15,000 moves, or 250,000 with a third egg. Far more would take too much
 // memory.
 fn moves_worth_a_table(contradictions: Size, candidates: Size) -> Int {
-  min(contradictions * candidates, 2300).pow(2) / 16
+  min(contradictions * candidates, 1400).pow(3) / 8000
 }
 
 // Replaces `best` with any choice that starts in `starts` and ends in `ends`, and either scores
