@@ -28,6 +28,7 @@ None.
 14. No loss is listed on the word of a suspect entry.
 15. Adding a blank view never changes which losses are listed, or what's said of any egg.
 16. A nest that laid again has a loss listed on some day.
+17. Nothing is given up for speed. However many entries are wrong, no search is cut short.
 
 ## Other rules
 - One correction is one entry, whether one of its counts is wrong or both, and by however much. A

@@ -66,8 +66,8 @@ nor a blank view, and a nest that has none isn't listed.
 - If no nest is listed, the section says `None.`, or `No visits.` if no entry has that date.
 - DATE may be any day, since later entries still count toward the histories. One that isn't a real
   date, written as in the notes, is refused with exit code 2.
-- Not every loss in a history gets listed. A new egg can make up the total, or the history may have
-  an egg that wasn't there at the visit before. But a nest that laid again is listed on some day.
+- Not every loss in a history gets listed. For example, a new egg can make up the total, or an egg
+  can come and go between two visits. But a nest that laid again is listed on some day.
 
 ## What it reads
 **The notes** are one season's, in CSV, with a row for each visit to a nest, in any order. Other
@@ -209,7 +209,9 @@ been seen empty.
   with the code. The model has its own.
 - **Finding the swaps that help, and which days they name.** In the model's world, no single run of
   days would help more than what's suggested, and the shorter swaps that NOTES.md lists would all do
-  worse. Two mix-ups that only help when both are undone can be missed.
+  worse. Two mix-ups that only help when both are undone can be missed. Nests with many
+  contradictions have their swaps scored in a quicker way, which is tested to give the same scores
+  and to pick the same days.
 - **The rest of reading:** that a sound file is accepted, the ranges, the list of neighbors, the
   separator, what a cell says, which lines are blank, and that each bad line is named.
 - **That a season accepts the entries inside it,** and then changes nothing in the report.
@@ -220,9 +222,21 @@ been seen empty.
 ## Speed
 With a clutch of 2, 50 visits a nest and 1 entry in 100 miscounted, four cores check 400 nests in half
 a second and 15,000 in 15 seconds. With `relaying`, and 1 nest in 10 laying again, 400 nests take 0.6
-seconds (2.2 on one core) and 15,000 take 26. `test/relaying.sh` prints the time for those 400.
+seconds (2.4 on one core) and 15,000 take 25. `test/relaying.sh` prints the time for those 400. With
+150 daily visits, 400 nests take 5 seconds, or 27 with `relaying`.
 
 Looking for swaps takes most of that, and is slower the more visits there are and the more entries are
-wrong. With 150 daily visits, 400 nests take 8 seconds, or 31 with `relaying`. Notes that are pure
-noise take about 2 seconds a nest. Each egg that's added to `clutch` makes it about ten times slower,
-so above 4 the program prints a warning.
+wrong. These are the seconds for two nests over 150 days, with the example's ranges. `test/slips.py`
+and `test/drawn_slips.py` try such notes, and fail if they're slow.
+
+| What's wrong | Visits every third day | Every second day | Daily |
+|-|-|-|-|
+| A third nest is noted as one of them all season | 0.2 | 0.3 | 2 |
+| They're swapped on every other visit | 0.4 | 1.5 | 7 |
+| They're swapped on every third visit | 0.2 | 0.6 | 1.5 |
+| One raises three chicks | 0.1 | 0.1 | 0.3 |
+| Chicks wander, and are often missed | 0.3 | 0.6 | 3 |
+| The notes are pure noise | 0.6 | 8 | 40 |
+
+Each egg that's added to `clutch` makes it at least ten times slower, so above 4 the program prints a
+warning. With 3 or more, or with far wider ranges, slips like these can still take minutes or longer.
