@@ -9,61 +9,58 @@ None.
 2. No possible history, of one clutch or two, needs fewer corrections than the proposed one. So a
    nest whose notes could all be true has no suspects, and is only to be looked at again if it's in
    a swap.
-3. An entry is called suspect exactly when it doesn't fit the proposed history.
-4. An obscured view sets only a minimum count, and never proves a loss.
+3. The report says what was found. The histories as printed keep to the ranges, an entry is listed
+   as suspect exactly when it doesn't fit its nest's history, and every swap that was found is listed.
+4. An obscured view sets only a minimum count, and never proves a loss. Adding a blank view never
+   changes which losses are listed, or what's said of any egg.
 5. A swap is suggested only between neighbors, and only if it reduces the two nests' combined
    contradictions.
 6. Every line below the header that isn't blank is counted as an entry, or the notes are refused,
-   with their line numbers.
-7. The report says what was found. The histories as printed keep to the ranges and misfit exactly
-   the listed suspects, and every swap that was found is listed.
-8. When a season is given, no report rests on an entry outside it.
-9. Neither a warning nor a season that includes every entry changes the report or the exit code.
-10. A replacement is proposed only after a first clutch that was seen and wholly lost, and a clear
-    view of the empty nest. Obscured views alone never prove that loss.
-11. Adding `relaying` never gives a nest more suspects, and changes its history only if it gives
-    fewer.
-12. `--losses` changes nothing else in the report, nor the warnings, nor the exit code.
-13. Hatching, and a chick's leaving, are never listed as losses.
-14. No loss is listed on the word of a suspect entry.
-15. Adding a blank view never changes which losses are listed, or what's said of any egg.
-16. A nest that laid again has a loss listed on some day.
-17. Nothing is given up for speed. However many entries are wrong, no search is cut short.
+   with their line numbers. When a season is given, no report rests on an entry outside it.
+7. A replacement is proposed only after a first clutch that was seen and wholly lost, and a clear
+   view of the empty nest. A nest that laid again has a loss listed on some day.
+8. Adding `relaying` never gives a nest more suspects, and changes its history only if it gives
+   fewer.
+9. Hatching and a chick's leaving are never listed as losses, and no loss is listed on the word of a
+   suspect entry.
+10. A warning, a season that includes every entry and `--losses` each leave the rest of the report
+    and the exit code as they would be without it. `--losses` doesn't change the warnings either.
+11. Nothing is given up for speed. However many entries are wrong, no search is cut short.
 
 ## Other rules
+**Histories**
 - One correction is one entry, whether one of its counts is wrong or both, and by however much. A
   nest's contradictions are the corrections that its best history needs.
 - Whatever happens on a day has happened by that day's visits, so two visits on one day saw the same
-  nest. Every range is at least one day.
+  nest.
+- The notes may start or stop at any point in a nest's season.
 - An egg may be lost at any time, or stay unhatched for good. It's never suspect for being overdue.
 - A chick that's gone before the shortest time for leaving was lost. After that, it left. It can't
   come back, or stay past the longest time.
-- A setback is an egg that never hatches or a chick that's lost. After corrections, one clutch beats
-  two. Then ties go to fewer setbacks, to fewer eggs and to later dates, over both clutches.
-- A loss is dated to a clear view that isn't suspect. One before a replacement is dated earlier if
-  `relaying` requires that, or if the chick would by then have been old enough to leave.
-- The line between two clutches names the earliest view of the empty nest, and of several that day,
-  the lowest line.
-- The notes may start or stop at any point in a nest's season. What comes after the last entry that's
-  neither suspect nor a blank view is worded as due.
-- A count above the clutch is suspect. A negative or missing count is refused, but for a blank in an
-  obscured view. One unreadable line means no report.
-- A lone CR inside quotes is refused, as a remark of several lines is.
-- Every bad line is reported, unless the header itself is bad. Blank rows of any length are skipped.
-- A line that's dated outside the season is refused for that, whatever else its cells say.
-- Rows are compared as they were typed, but for quotes and spaces around a cell. So `01` doesn't
-  repeat `1`, nor `Clear` `clear`. A pair of neighbors that's listed twice gets no warning.
-- Remarks needn't be UTF-8, and are compared byte for byte. A message shows such a byte as `\x{e9}`.
-- A column that's read can't be named twice. Others can.
-- A swap exchanges all of the two nests' entries on some of the days that both were visited. It's
-  built from runs of such days, the most helpful first, so other combinations may be missed. Ties go
-  to fewer replacements, then to fewer setbacks, and then to fewer days.
-- After a swap, a replacement has to be borne out by the entries that its nest then has.
+- A setback is an egg that never hatches or a chick that's lost. Of histories with as many setbacks,
+  the one with fewer eggs wins, and then the one with later dates. All three count both clutches.
+- A loss before a replacement is dated earlier than its clear view only if `relaying` requires that,
+  or if the chick would by then have been old enough to leave.
+- If the nest was first seen empty by several entries on one day, the line between two clutches
+  names the lowest of their lines.
+
+**Swaps**
+- A swap exchanges all of the two nests' entries on its days. It's built from runs of days, the most
+  helpful first. Ties go to fewer replacements, then to fewer setbacks, and then to fewer days.
 - A swap gives way to a shorter one that does as well, if that has just one or two days, the same
-  days but for one, or all the other days. Other shorter ones may be missed.
-- Each pair of neighbors gets at most one swap, judged on the notes as written, so a nest may be in
-  two that compete. Suspects and histories are also those of the notes as written.
-- For `--losses`, a day whose entries are all obscured or suspect still had visits, and says `None.`
-  A day outside the season isn't refused.
-- An egg that was there at the visit before, and has since hatched and left, is taken off as a chick
-  that left is.
+  days but for one, or all the other days.
+- After a swap, a replacement has to be borne out by the entries that its nest then has.
+- Each pair of neighbors gets at most one swap, so a nest may be in two that compete. Swaps, suspects
+  and histories are all judged on the notes as written.
+
+**Reading**
+- Every range is at least one day.
+- A count above the clutch is suspect, and not refused. A negative count is refused, and so is a
+  missing one in a clear view.
+- One unreadable line means no report. Every bad line is named, unless the header itself is bad.
+- A line that's dated outside the season is refused for that, whatever else its cells say.
+- Blank rows of any length are skipped. A lone CR inside quotes is refused.
+- A column that's read can't be named twice. Others can.
+- To find repeats, rows are compared byte for byte, once quotes and the spaces around a cell are taken
+  off. So `01` doesn't repeat `1`, nor `Clear` `clear`.
+- Remarks needn't be UTF-8. A message shows a byte that isn't as `\x{e9}`.
