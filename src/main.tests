@@ -6,11 +6,18 @@ import server/scenarios { CommandResult, run_command, start_command, write_file 
 import ./model
 import ./reader
 
-const team_ranges = "clutch 2\nlaying 2 to 4\nincubation 30 to 35\nleaving 50 to 60\n"
+// A test has these ranges, which are `samples.usual`, unless it writes others.
+const usual_ranges = "clutch 2\nlaying 2 to 4\nincubation 30 to 35\nleaving 50 to 60\n"
+
+// The example's four required settings, and then its `relaying` and its `first-egg` added in turn.
+const basic_ranges = "clutch 2\nlaying 2 to 4\nincubation 34 to 37\nleaving 70 to 90\n"
+const relaying_ranges = basic_ranges + "relaying 10 to 20\n"
+const first_egg_ranges = relaying_ranges + "first-egg 2026-10-20 to 2026-11-30\n"
+
 const header = "nest,date,eggs,chicks,view\n"
 
 fn with_tool(scene: fn()) {
-  scenarios.run(main, autostart: false, files: [("ranges", team_ranges)], scene)
+  scenarios.run(main, autostart: false, files: [("ranges", usual_ranges)], scene)
 }
 
 fn check(entries: [Text], options: Str = "") -> CommandResult {
@@ -123,7 +130,7 @@ test "a list of neighbors replaces the numbering" with scenarios {
 
 test "listed nests with no notes are named once, in rising order" with scenarios {
   with_tool(() => {
-    write_file("ranges", example_ranges)
+    write_file("ranges", basic_ranges)
     write_file("pairs", "nest,neighbor\n11,21\n21,12\n11,9\n")
     expect check(["11,2026-11-01,2,0,clear", "12,2026-11-01,0,0,clear"], "--neighbors pairs")
       == CommandResult {
@@ -329,7 +336,7 @@ test "a mistyped year doesn't turn a forecast into the past" with scenarios {
 
 test "blank views don't turn a forecast into the past" with scenarios {
   with_tool(() => {
-    write_file("ranges", seasonal_ranges)
+    write_file("ranges", first_egg_ranges)
     entries: List<Text> = [
       "1,2026-11-06,2,0,clear", "1,2026-12-20,,,obscured", "1,2027-03-20,,,obscured",
       "3,2026-11-06,1,0,clear", "3,2026-12-12,0,1,clear", "3,2027-03-20,0,0,obscured",
@@ -355,7 +362,7 @@ test "blank views don't turn a forecast into the past" with scenarios {
 
 test "a nest whose last visit was a blank view only has no eggs seen" with scenarios {
   with_tool(() => {
-    write_file("ranges", seasonal_ranges)
+    write_file("ranges", first_egg_ranges)
     entries: List<Text> = [
       "1,2026-11-06,,,obscured", "1,2026-12-20,,,obscured", "3,2026-10-28,0,0,clear",
       "3,2026-11-06,0,0,obscured", "5,2026-10-28,,,obscured", "5,2026-11-06,0,0,clear",
@@ -376,12 +383,9 @@ test "a nest whose last visit was a blank view only has no eggs seen" with scena
   })
 }
 
-// The ranges that the example has, without its dates.
-const example_ranges = "clutch 2\nlaying 2 to 4\nincubation 34 to 37\nleaving 70 to 90\n"
-
 test "with a season, a mistyped year is refused" with scenarios {
   with_tool(() => {
-    write_file("ranges", example_ranges + "season 2026-10-01 to 2027-04-30")
+    write_file("ranges", basic_ranges + "season 2026-10-01 to 2027-04-30")
     expected = "date should be in the season (2026-10-01 to 2027-04-30)"
     expect check(["1,2026-12-20,0,2,clear", "1,2026-01-03,0,2,clear", "1,2026-01-06,0,2,clear"])
       == CommandResult {
@@ -399,7 +403,7 @@ test "with a season, a mistyped year is refused" with scenarios {
 
 test "a season includes both ends, and a history may reach outside it" with scenarios {
   with_tool(() => {
-    write_file("ranges", example_ranges + "season 2026-12-20 to 2027-01-06")
+    write_file("ranges", basic_ranges + "season 2026-12-20 to 2027-01-06")
     expect check(["1,2026-12-20,0,2,clear", "1,2027-01-03,0,2,clear", "1,2027-01-06,0,2,clear"])
       == CommandResult {
         stdout: """
@@ -414,8 +418,6 @@ test "a season includes both ends, and a history may reach outside it" with scen
       }
   })
 }
-
-const relaying_ranges = example_ranges + "relaying 10 to 20\n"
 
 test "a nest that lays again isn't suspect, and first-egg limits only its first clutch"
     with scenarios {
@@ -673,7 +675,7 @@ test "of several views of the empty nest, the earliest is named, and then the lo
 
 test "a bad relaying is refused" with scenarios {
   with_tool(() => {
-    write_file("ranges", example_ranges + "relaying 20 to 10")
+    write_file("ranges", basic_ranges + "relaying 20 to 10")
     result = check(["1,2026-11-01,2,0,clear"])
     expect result.exit_code == 2 and result.stdout.is_empty()
     expect result.stderr.contains("line 5: expected two numbers of days")
@@ -682,7 +684,7 @@ test "a bad relaying is refused" with scenarios {
 
 test "the longest relaying works at the ends of the calendar" with scenarios {
   with_tool(() => {
-    write_file("ranges", example_ranges + "relaying 1 to 65535")
+    write_file("ranges", basic_ranges + "relaying 1 to 65535")
     result = check([
       "1,0000-01-01,0,1,clear", "1,0000-01-02,0,0,clear", "1,0000-01-03,1,0,clear",
       "3,9999-12-29,0,1,clear", "3,9999-12-30,0,0,clear", "3,9999-12-31,1,0,clear",
@@ -701,7 +703,7 @@ const four_nests: List<Text> = [
 
 test "a day's losses follow the summary, in order of nest" with scenarios {
   with_tool(() => {
-    write_file("ranges", example_ranges)
+    write_file("ranges", basic_ranges)
     expect check(four_nests, "--losses 2026-11-10") == CommandResult {
       stdout: """
         Checked 10 entries for 4 nests: nothing is suspect.
@@ -731,7 +733,7 @@ test "a day's losses follow the summary, in order of nest" with scenarios {
 
 test "hatching isn't listed as a loss" with scenarios {
   with_tool(() => {
-    write_file("ranges", example_ranges)
+    write_file("ranges", basic_ranges)
     entries: List<Text> = [
       "1,2026-11-02,1,0,clear", "1,2026-11-06,2,0,clear", "1,2026-12-04,2,0,clear",
       "1,2026-12-14,0,2,clear", "3,2026-11-02,1,0,clear", "3,2026-11-06,2,0,clear",
@@ -760,7 +762,7 @@ test "hatching isn't listed as a loss" with scenarios {
 
 test "a chick's leaving isn't listed as a loss" with scenarios {
   with_tool(() => {
-    write_file("ranges", example_ranges)
+    write_file("ranges", basic_ranges)
     entries: List<Text> = [
       "1,2026-11-01,0,0,clear", "1,2026-11-02,1,0,clear", "1,2026-12-09,0,1,clear",
       "1,2027-02-20,0,1,clear", "1,2027-02-25,0,0,clear", "3,2026-11-24,0,0,clear",
@@ -788,7 +790,7 @@ test "a chick's leaving isn't listed as a loss" with scenarios {
 
 test "a suspect entry makes no loss, on the day or at the visit before" with scenarios {
   with_tool(() => {
-    write_file("ranges", example_ranges)
+    write_file("ranges", basic_ranges)
     entries: List<Text> = [
       "1,2026-11-02,2,0,clear", "1,2026-11-06,2,0,clear", "1,2026-11-10,1,0,clear",
       "1,2026-11-14,2,0,clear", "1,2026-11-18,2,0,clear", "3,2026-11-02,2,0,clear",
@@ -862,7 +864,7 @@ test "losses come after the nests that laid again, and name the lowest trusted l
 
 test "losses come before swaps, and are those of the notes as written" with scenarios {
   with_tool(() => {
-    write_file("ranges", example_ranges)
+    write_file("ranges", basic_ranges)
     entries: List<Text> = [
       "1,2026-11-02,2,0,clear", "2,2026-11-02,1,0,clear", "5,2026-11-02,2,0,clear",
       "1,2026-11-05,2,0,clear", "2,2026-11-05,1,0,clear", "1,2026-11-08,2,0,clear",
@@ -905,11 +907,9 @@ test "losses come before swaps, and are those of the notes as written" with scen
   })
 }
 
-const seasonal_ranges = relaying_ranges + "first-egg 2026-10-20 to 2026-11-30\n"
-
 test "a lost clutch is listed, even after a blank view or a suspect entry" with scenarios {
   with_tool(() => {
-    write_file("ranges", seasonal_ranges)
+    write_file("ranges", first_egg_ranges)
     entries: List<Text> = [
       "1,2026-11-02,2,0,clear", "1,2026-11-06,2,0,clear", "1,2026-11-08,,,obscured",
       "1,2026-11-12,0,0,clear", "1,2026-11-18,1,0,clear", "1,2026-11-22,2,0,clear",
@@ -954,7 +954,7 @@ test "a lost clutch is listed, even after a blank view or a suspect entry" with 
 
 test "a blank view doesn't get the loss of an unseen egg listed" with scenarios {
   with_tool(() => {
-    write_file("ranges", seasonal_ranges)
+    write_file("ranges", first_egg_ranges)
     entries: List<Text> = [
       "1,2026-11-28,0,0,clear", "1,2026-11-30,,,obscured", "1,2026-12-02,0,0,clear",
       "1,2026-12-04,1,0,clear", "1,2026-12-08,1,0,clear",
@@ -978,7 +978,7 @@ test "a blank view doesn't get the loss of an unseen egg listed" with scenarios 
 
 test "the visit before may be an obscured view, if it notes something" with scenarios {
   with_tool(() => {
-    write_file("ranges", seasonal_ranges)
+    write_file("ranges", first_egg_ranges)
     entries: List<Text> = [
       "1,2026-11-02,1,0,clear", "1,2026-11-06,2,0,clear", "1,2026-11-10,0,0,obscured",
       "1,2026-11-14,1,0,clear", "3,2026-11-02,0,0,clear", "3,2026-11-10,1,0,obscured",
@@ -1016,7 +1016,7 @@ test "the visit before may be an obscured view, if it notes something" with scen
 
 test "after a blank view, a chick that left is still taken off" with scenarios {
   with_tool(() => {
-    write_file("ranges", seasonal_ranges)
+    write_file("ranges", first_egg_ranges)
     entries: List<Text> = [
       "1,2026-11-01,0,0,clear", "1,2026-11-02,1,0,clear", "1,2026-12-09,0,1,clear",
       "1,2027-02-10,0,1,clear", "1,2027-02-20,,,obscured", "1,2027-02-25,0,0,clear",
@@ -1044,7 +1044,7 @@ test "after a blank view, a chick that left is still taken off" with scenarios {
 
 test "any day may be asked for, even one with no visits or outside the season" with scenarios {
   with_tool(() => {
-    write_file("ranges", example_ranges + each("", "season 2026-10-01 to 2027-04-30"))
+    write_file("ranges", basic_ranges + each("", "season 2026-10-01 to 2027-04-30"))
     day = each("2026-11-11", "0000-01-01", "2028-02-29", "9999-12-31")
     section = "\nLosses on {day}\n  No visits.\n"
     expect check(four_nests, "--losses {day}") == CommandResult {
@@ -1150,7 +1150,7 @@ test "commas in a column's name don't get a file with semicolons refused" with s
 
 test "a clutch that's large for a penguin is checked, after a warning" with scenarios {
   with_tool(() => {
-    write_file("ranges", team_ranges.replace("clutch 2", "clutch 5"))
+    write_file("ranges", usual_ranges.replace("clutch 2", "clutch 5"))
     result = check(["1,2026-11-01,5,0,clear"])
     expect result.exit_code == 0 and result.stdout.contains("Egg 5")
     expect result.stderr == "nestcheck: warning: with a clutch of 5, this may take very long\n"
@@ -1159,7 +1159,7 @@ test "a clutch that's large for a penguin is checked, after a warning" with scen
 
 test "a miscount that's pasted twice gets a warning, and still counts" with scenarios {
   with_tool(() => {
-    write_file("ranges", example_ranges)
+    write_file("ranges", basic_ranges)
     result = check([
       "1,2026-11-01,2,0,clear", "1,2026-11-04,2,0,clear", "1,2026-11-07,1,0,clear",
       "1,2026-11-07,1,0,clear", "1,2026-11-10,2,0,clear",
@@ -1202,7 +1202,7 @@ test "two workers' names differ even if they aren't UTF-8" with scenarios {
 
 test "there are no warnings when any input is refused" with scenarios {
   with_tool(() => {
-    write_file("ranges", team_ranges.replace("clutch 2", "clutch 5"))
+    write_file("ranges", usual_ranges.replace("clutch 2", "clutch 5"))
     twice: List<Text> = ["1,2026-11-01,0,0,clear", "1,2026-11-01,0,0,clear"]
     expect check(twice + ["1,2026-11-04,0,0,foggy"]) == CommandResult {
       exit_code: 2,
@@ -1236,7 +1236,7 @@ test "damaged notes are refused or checked, without a hang or a panic" (
     concat([header, "1,2026-11-01,1,0,clear\n1,2026-12-04,,1,obscured\n2,2026-11-01,0,2,clear\n"])
   index = Int(position) % input.size
   if new_byte is some(byte) { input[index] = byte } else { input.truncate(index) }
-  usual = ranges.parse(team_ranges)
+  usual = ranges.parse(usual_ranges)
   nests = notes.parse(system.decode_file_name(input)).nests catch _ { return }
   _ = tasks.isolated(
     limits: tasks.Limits { cpu: :total(5s), memory: 1 << 28 },
