@@ -1,28 +1,36 @@
 // These tests run the real main on a simulated machine.
 import random
-import tasks
 import time
 import server/scenarios { CommandResult, run_command, start_command, write_file }
 import ./model
 import ./reader
 
 // A test has these ranges, which are `samples.usual`, unless it writes others.
-const usual_ranges = "clutch 2\nlaying 2 to 4\nincubation 30 to 35\nleaving 50 to 60\n"
+pub const usual_ranges = "clutch 2\nlaying 2 to 4\nincubation 30 to 35\nleaving 50 to 60\n"
 
 // The example's four required settings, and then its `relaying` and its `first-egg` added in turn.
-const basic_ranges = "clutch 2\nlaying 2 to 4\nincubation 34 to 37\nleaving 70 to 90\n"
+pub const basic_ranges = "clutch 2\nlaying 2 to 4\nincubation 34 to 37\nleaving 70 to 90\n"
 const relaying_ranges = basic_ranges + "relaying 10 to 20\n"
 const first_egg_ranges = relaying_ranges + "first-egg 2026-10-20 to 2026-11-30\n"
 
-const header = "nest,date,eggs,chicks,view\n"
+pub const header = "nest,date,eggs,chicks,view\n"
 
-fn with_tool(scene: fn()) {
+pub fn with_tool(scene: fn()) {
   scenarios.run(main, autostart: false, files: [("ranges", usual_ranges)], scene)
 }
 
-fn check(entries: [Text], options: Str = "") -> CommandResult {
+pub fn check(entries: [Text], options: Str = "") -> CommandResult {
   write_file("notes", header + entries.join("\n"))
   run_command("notes --ranges ranges {options}")
+}
+
+pub fn repeat_warning(line: Int, first: Int) -> Text {
+  "nestcheck: warning: line {line} repeats line {first}, and both are counted\n"
+}
+
+pub fn unvisited_warning(numbers: [Int]) -> Text {
+  listed = numbers.map(number => "{number}").join(", ")
+  "nestcheck: warning: listed as neighbors, but with no notes: {listed}\n"
 }
 
 test "every kind of life is told" with scenarios {
@@ -128,36 +136,6 @@ test "a list of neighbors replaces the numbering" with scenarios {
   })
 }
 
-test "listed nests with no notes are named once, in rising order" with scenarios {
-  with_tool(() => {
-    write_file("ranges", basic_ranges)
-    write_file("pairs", "nest,neighbor\n11,21\n21,12\n11,9\n")
-    expect check(["11,2026-11-01,2,0,clear", "12,2026-11-01,0,0,clear"], "--neighbors pairs")
-      == CommandResult {
-        stdout: """
-          Checked 2 entries for 2 nests: nothing is suspect.
-
-          Histories
-            Nest 11
-              Egg 1: laid by 2026-10-30, due to hatch by 2026-12-06
-              Egg 2: laid by 2026-11-01, due to hatch by 2026-12-08
-            Nest 12: no eggs
-
-          """,
-        stderr: "nestcheck: warning: listed as neighbors, but with no notes: 9, 21\n",
-      }
-  })
-}
-
-test "a long list of nests with no notes isn't cut short" with scenarios {
-  with_tool(() => {
-    numbers = List.filled_by(1000, at => 1 + Int(at))
-    write_file("pairs", "nest,neighbor\n" + numbers.map(number => "{number},0\n").join(""))
-    expect check(["0,2026-11-01,0,0,clear"], "--neighbors pairs").stderr
-      == unvisited_warning(numbers)
-  })
-}
-
 test "both nests of a swap are revisited, and the biggest swap comes first" with scenarios {
   with_tool(() => {
     entries =
@@ -245,15 +223,6 @@ fn check_random_colony(seed: u64, may_lay_again: Bool = false) -> Text {
 
 fn eggs_and_losses(report: Str) -> List<Str> {
   report.lines().filter(line => line.contains("Egg ") or line.contains("down from"))
-}
-
-fn repeat_warning(line: Int, first: Int) -> Text {
-  "nestcheck: warning: line {line} repeats line {first}, and both are counted\n"
-}
-
-fn unvisited_warning(numbers: [Int]) -> Text {
-  listed = numbers.map(number => "{number}").join(", ")
-  "nestcheck: warning: listed as neighbors, but with no notes: {listed}\n"
 }
 
 fn ranges_file(given: ranges.Ranges) -> Text {
@@ -380,42 +349,6 @@ test "a nest whose last visit was a blank view only has no eggs seen" with scena
 
         """,
     }
-  })
-}
-
-test "with a season, a mistyped year is refused" with scenarios {
-  with_tool(() => {
-    write_file("ranges", basic_ranges + "season 2026-10-01 to 2027-04-30")
-    expected = "date should be in the season (2026-10-01 to 2027-04-30)"
-    expect check(["1,2026-12-20,0,2,clear", "1,2026-01-03,0,2,clear", "1,2026-01-06,0,2,clear"])
-      == CommandResult {
-        exit_code: 2,
-        stderr: "nestcheck: notes: line 3: {expected}, not \"2026-01-03\"\n"
-          + "nestcheck: notes: line 4: {expected}, not \"2026-01-06\"\n",
-      }
-
-    expect check(["1,2026-11-01,2,0,clear", "1,2027-05-01,,,obscured"]) == CommandResult {
-      exit_code: 2,
-      stderr: "nestcheck: notes: line 3: {expected}, not \"2027-05-01\"\n",
-    }
-  })
-}
-
-test "a season includes both ends, and a history may reach outside it" with scenarios {
-  with_tool(() => {
-    write_file("ranges", basic_ranges + "season 2026-12-20 to 2027-01-06")
-    expect check(["1,2026-12-20,0,2,clear", "1,2027-01-03,0,2,clear", "1,2027-01-06,0,2,clear"])
-      == CommandResult {
-        stdout: """
-          Checked 3 entries for 1 nest: nothing is suspect.
-
-          Histories
-            Nest 1
-              Egg 1: laid by 2026-11-14, hatched by 2026-12-20, due to leave by 2027-03-20
-              Egg 2: laid by 2026-11-16, hatched by 2026-12-20, due to leave by 2027-03-20
-
-          """,
-      }
   })
 }
 
@@ -670,15 +603,6 @@ test "of several views of the empty nest, the earliest is named, and then the lo
       "1,2026-11-04,00,0,clear", "1,2026-11-01,0,1,clear", "1,2026-11-20,1,0,clear",
     ])
     expect result.stdout.contains("seen empty on 2026-11-04 (line 4)\n")
-  })
-}
-
-test "a bad relaying is refused" with scenarios {
-  with_tool(() => {
-    write_file("ranges", basic_ranges + "relaying 20 to 10")
-    result = check(["1,2026-11-01,2,0,clear"])
-    expect result.exit_code == 2 and result.stdout.is_empty()
-    expect result.stderr.contains("line 5: expected two numbers of days")
   })
 }
 
@@ -1079,169 +1003,6 @@ test "no entries, and entries at the ends of the calendar" with scenarios {
     expect check(["1,0000-01-01,0,1,clear"]).stdout.contains("laid by a day before the year 0")
     expect check(["1,9999-12-31,1,0,clear"]).stdout.contains("hatch by a day after the year 9999")
   })
-}
-
-test "bad input is refused with its place, and no report" with scenarios {
-  with_tool(() => {
-    expect check(["1,today,0,0,clear", "1,2026-11-01,0,0,\u{1b}"]) == CommandResult {
-      exit_code: 2,
-      stderr: "nestcheck: notes: line 2: date should be a date such as 2026-11-05, not \"today\"\n"
-        + "nestcheck: notes: line 3: view should be clear or obscured, not \"\\x1b\"\n",
-    }
-
-    expect run_command("lost --ranges ranges")
-      == CommandResult { exit_code: 2, stderr: "nestcheck: lost: no such file or folder\n" }
-    expect run_command("notes").exit_code == 2
-
-    write_file("ranges", "")
-    expect check([]) == CommandResult {
-      exit_code: 2,
-      stderr: "nestcheck: ranges: a line such as \"clutch 2\" is missing\n",
-    }
-  })
-}
-
-test "ditto marks can't make a suspect entry vanish" with scenarios {
-  with_tool(() => {
-    write_file(
-      "notes",
-      """
-        nest,date,eggs,chicks,view,remarks
-        1,2026-11-01,1,0,clear,"
-        1,2026-11-04,9,0,clear,"
-        """,
-    )
-    result = run_command("notes --ranges ranges")
-    expect result.exit_code == 2 and result.stdout.is_empty()
-    expect result.stderr.contains("line 2: a quote") and result.stderr.contains("line 3: a quote")
-  })
-}
-
-test "a stray quote can't make a row vanish" with scenarios {
-  with_tool(() => {
-    last_line = each(`A2,2026-11-04,dry"`, `windy"`)
-    write_file("notes", "{header.trim()},remark\n1,2026-11-01,2,0,clear,\"wet\n{last_line}\n")
-    result = run_command("notes --ranges ranges")
-    expect result.exit_code == 2 and result.stdout.is_empty()
-    expect result.stderr.contains("line 2") and result.stderr.contains("line 3")
-
-    write_file("pairs", "nest,neighbor,remark\n1,2,\"near\n3,four\"\n")
-    listed = check([], "--neighbors pairs")
-    expect listed.exit_code == 2 and listed.stdout.is_empty()
-    expect listed.stderr.contains("line 2") and listed.stderr.contains("line 3")
-  })
-}
-
-test "commas in a column's name don't get a file with semicolons refused" with scenarios {
-  with_tool(() => {
-    write_file(
-      "notes",
-      """
-        nest;date;eggs;chicks;view;wind, rain, snow, mud, ice, fog, sun
-        1;2026-11-01;2;0;clear;y, n, n, y, n, n, n
-        """,
-    )
-    write_file("pairs", "nest;neighbor;rock, path, wall, pond\n1;2;y, n, n, y\n")
-    result = run_command("notes --ranges ranges " + each("", "--neighbors pairs"))
-    expect result.exit_code == 0
-    expect result.stdout == check(["1,2026-11-01,2,0,clear"]).stdout
-  })
-}
-
-test "a clutch that's large for a penguin is checked, after a warning" with scenarios {
-  with_tool(() => {
-    write_file("ranges", usual_ranges.replace("clutch 2", "clutch 5"))
-    result = check(["1,2026-11-01,5,0,clear"])
-    expect result.exit_code == 0 and result.stdout.contains("Egg 5")
-    expect result.stderr == "nestcheck: warning: with a clutch of 5, this may take very long\n"
-  })
-}
-
-test "a miscount that's pasted twice gets a warning, and still counts" with scenarios {
-  with_tool(() => {
-    write_file("ranges", basic_ranges)
-    result = check([
-      "1,2026-11-01,2,0,clear", "1,2026-11-04,2,0,clear", "1,2026-11-07,1,0,clear",
-      "1,2026-11-07,1,0,clear", "1,2026-11-10,2,0,clear",
-    ])
-    expect result == CommandResult {
-      exit_code: 1,
-      stdout: """
-        Checked 5 entries for 1 nest: 1 suspect entry, 0 possible swaps.
-        Look again at nest 1.
-
-        Suspect entries
-          Nest 1, 2026-11-10, line 6
-            Noted 2 eggs, but the history has 1 egg.
-
-        Histories
-          Nest 1
-            Egg 1: laid by 2026-10-30, lost by 2026-11-07
-            Egg 2: laid by 2026-11-01, due to hatch by 2026-12-08
-
-        """,
-      stderr: "nestcheck: warning: line 5 repeats line 4, and both are counted\n",
-    }
-  })
-}
-
-test "two workers' names differ even if they aren't UTF-8" with scenarios {
-  with_tool(() => {
-    row = "\n1,2026-11-01,0,0,clear,"
-    ivan: List<u8> = [0xc8, 0xe2, 0xe0, 0xed]  // These are in Windows-1251.
-    oleg: List<u8> = [0xce, 0xeb, 0xe5, 0xe3]
-    write_file("notes", concat(["{header.trim()},who", row, ivan, row, oleg, row, ivan]))
-    result = run_command("notes --ranges ranges")
-    expect result.exit_code == 0 and result.stderr == repeat_warning(4, 2)
-
-    write_file("notes", concat([header.trim(), row.trim_suffix(","), [0xe9]]))
-    expect run_command("notes --ranges ranges").stderr
-      == "nestcheck: notes: line 2: view should be clear or obscured, not \"clear\\x\{e9}\"\n"
-  })
-}
-
-test "there are no warnings when any input is refused" with scenarios {
-  with_tool(() => {
-    write_file("ranges", usual_ranges.replace("clutch 2", "clutch 5"))
-    twice: List<Text> = ["1,2026-11-01,0,0,clear", "1,2026-11-01,0,0,clear"]
-    expect check(twice + ["1,2026-11-04,0,0,foggy"]) == CommandResult {
-      exit_code: 2,
-      stderr: "nestcheck: notes: line 4: view should be clear or obscured, not \"foggy\"\n",
-    }
-
-    write_file("pairs", "nest,neighbor\n1,2\n3,3\n")
-    expect check(twice, "--neighbors pairs") == CommandResult {
-      exit_code: 2,
-      stderr: "nestcheck: pairs: line 3: a nest can't be its own neighbor\n",
-    }
-  })
-}
-
-test "remarks needn't be UTF-8" with scenarios {
-  with_tool(() => {
-    write_file("notes", concat([
-      "nest,date,eggs,chicks,view,who\n1,2026-11-01,0,0,clear,Ren",
-      [0xe9],
-    ]))
-    expect run_command("notes --ranges ranges").exit_code == 0
-  })
-}
-
-// Changes one byte of the input, or truncates it there.
-test "damaged notes are refused or checked, without a hang or a panic" (
-  position: u16,
-  new_byte: u8?,
-) {
-  var input =
-    concat([header, "1,2026-11-01,1,0,clear\n1,2026-12-04,,1,obscured\n2,2026-11-01,0,2,clear\n"])
-  index = Int(position) % input.size
-  if new_byte is some(byte) { input[index] = byte } else { input.truncate(index) }
-  usual = ranges.parse(usual_ranges)
-  nests = notes.parse(system.decode_file_name(input)).nests catch _ { return }
-  _ = tasks.isolated(
-    limits: tasks.Limits { cpu: :total(5s), memory: 1 << 28 },
-    () => report.write(colony.review(nests, neighbors.by_number(nests), usual)).size,
-  )
 }
 
 test "a reader that goes away ends the tool with 141" with scenarios {
