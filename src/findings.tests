@@ -8,9 +8,9 @@ fn suspects_among(visits: [Visit]) -> List<Suspect> {
 
 fn random_nest(seed: u64, may_lay_again: Bool) -> (List<Visit>, Ranges) {
   var rng = random.new(seed)
-  ranges = model.small_ranges(edit rng, 2)
+  ranges = model.small_ranges(edit rng, 2, may_lay_again)
   if not may_lay_again { return (model.random_visits(edit rng, 2), ranges) }
-  (model.relaying_visits(edit rng, 2), model.with_relaying(edit rng, ranges))
+  (model.relaying_visits(edit rng, 2), ranges)
 }
 
 test "an entry that the others outvote has no rivals" {

@@ -31,8 +31,8 @@ test "the cheapest path costs what the model's best history does, wherever it's 
   for seed in 0..2000 {
     var rng = random.new(seed)
     clutch = if seed < 300 { 2 } else { 1 }
-    var ranges = model.small_ranges(edit rng, clutch)
-    if rng.chance(0.7) { ranges = model.with_relaying(edit rng, ranges) }
+    may_lay_again = rng.chance(0.7)
+    ranges = model.small_ranges(edit rng, clutch, may_lay_again)
     visits = model.relaying_visits(edit rng, clutch)
     best = model.fewest(visits, ranges)
     expect cheapest(visits, ranges, rng.between(-5, 10)) == best
@@ -46,7 +46,7 @@ test "it costs what the search's best history does, with up to three eggs" (seed
   set_time_limit(120s)
   var rng = random.new(seed)
   clutch = 1 + rng.below(3)
-  ranges = model.with_relaying(edit rng, model.small_ranges(edit rng, clutch))
+  ranges = model.small_ranges(edit rng, clutch, may_lay_again: true)
   visits = model.relaying_visits(edit rng, clutch) + model.random_visits(edit rng, clutch)
   best = search.cost_of(search.best_history(visits, ranges), visits)
   expect cheapest(visits, ranges, rng.between(-5, 10))

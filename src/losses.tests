@@ -99,7 +99,7 @@ test "a blank view on any day changes no loss, and a nest that laid again has on
   var replaced = 0
   for seed in 0..1000 {
     var rng = random.new(seed)
-    ranges = model.with_relaying(edit rng, model.small_ranges(edit rng, 2))
+    ranges = model.small_ranges(edit rng, 2, may_lay_again: true)
     visits = model.relaying_visits(edit rng, 2)
     finding = findings.examine(Nest { number: 1, visits }, ranges)
     listed = listed_on_any_day(finding)

@@ -7,7 +7,7 @@ import ./ranges { Ranges, Season, Span }
 const last_visit = 7
 
 // Ranges of 1 to 3 days, so that a whole life fits between the first visit and the last.
-pub fn small_ranges(edit rng: random.Rng, clutch: Int) -> Ranges {
+pub fn small_ranges(edit rng: random.Rng, clutch: Int, may_lay_again: Bool = false) -> Ranges {
   first = rng.between(-3, 3)
   Ranges {
     clutch: u8(clutch),
@@ -15,11 +15,8 @@ pub fn small_ranges(edit rng: random.Rng, clutch: Int) -> Ranges {
     incubation: small_span(edit rng),
     leaving: small_span(edit rng),
     first_egg: if rng.chance(0.3) { Season { first, last: first + rng.below(3) } } else { none },
+    relaying: if may_lay_again { small_span(edit rng) } else { none },
   }
-}
-
-pub fn with_relaying(edit rng: random.Rng, ranges: Ranges) -> Ranges {
-  Ranges { ..ranges, relaying: small_span(edit rng) }
 }
 
 fn small_span(edit rng: random.Rng) -> Span {
@@ -216,6 +213,12 @@ pub fn loss_on(day: Int, visits: [Visit], lives: [Life]) -> (Visit, Visit)? {
   }
 
   none
+}
+
+// The days on which both nests were visited, in order.
+pub fn shared_days(first: [Visit], second: [Visit]) -> List<Int> {
+  days = Set.of(first.map(visit => Int(visit.day))).keys()
+  days.filter(day => second.any(visit => visit.day == day)).sorted()
 }
 
 pub fn swapped(first: [Visit], second: [Visit], days: [Int]) -> (List<Visit>, List<Visit>) {

@@ -97,7 +97,7 @@ fn Report.read_swaps(edit self, nests: [Nest], pairs: [(Int, Int)]) -> List<(Int
       else panic("not neighbors: {line}")
     (first, second) = (visits_to(pair.0, nests), visits_to(pair.1, nests))
     days = items(dates).map(date => day_of(date))
-    expect days == shared_days(first, second).filter(day => days.has(day))
+    expect days == model.shared_days(first, second).filter(day => days.has(day))
 
     before = model.fewest_if_swapped(first, second, [], @ranges)
     after = model.fewest_if_swapped(first, second, days, @ranges)
@@ -112,7 +112,7 @@ fn Report.read_swaps(edit self, nests: [Nest], pairs: [(Int, Int)]) -> List<(Int
   for pair in pairs.filter(each => not swapped.has(each)) {
     (first, second) = (visits_to(pair.0, nests), visits_to(pair.1, nests))
     before = model.fewest_if_swapped(first, second, [], @ranges)
-    for day in shared_days(first, second) {
+    for day in model.shared_days(first, second) {
       expect model.fewest_if_swapped(first, second, [day], @ranges) >= before
     }
   }
@@ -122,11 +122,6 @@ fn Report.read_swaps(edit self, nests: [Nest], pairs: [(Int, Int)]) -> List<(Int
 
 fn visits_to(number: Int, nests: [Nest]) -> List<Visit> {
   nests.filter(nest => nest.number == number).flat_map(nest => nest.visits)
-}
-
-fn shared_days(first: [Visit], second: [Visit]) -> List<Int> {
-  days = Set.of(first.map(visit => Int(visit.day))).keys()
-  days.filter(day => second.any(visit => visit.day == day)).sorted()
 }
 
 // Suspects

@@ -6,8 +6,7 @@ import ./samples { clear, obscured, relaying }
 // Returns whether the best history has a replacement.
 fn check_against_model(seed: u64, clutch: Int) -> Bool {
   var rng = random.new(seed)
-  without = model.small_ranges(edit rng, clutch)
-  ranges = model.with_relaying(edit rng, without)
+  ranges = model.small_ranges(edit rng, clutch, may_lay_again: true)
   visits = model.relaying_visits(edit rng, clutch)
   history = search.best_history(visits, ranges)
   cost = cost_of(history, visits)
@@ -18,7 +17,7 @@ fn check_against_model(seed: u64, clutch: Int) -> Bool {
   expect search.best_below(visits, ranges, cost.corrections, visits) is none
   expect search.best_below(visits, ranges, cost.corrections + 1, visits) == history
 
-  single = search.best_history(visits, without)
+  single = search.best_history(visits, Ranges { ..ranges, relaying: none })
   if history.has_replacement() {
     expect cost.corrections < single.corrections(visits)
     expect visits.any(visit => history.is_first_clutch_seen(visit))

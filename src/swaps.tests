@@ -81,15 +81,9 @@ test "a swap can't count on a view that it gives away" {
   expect swap_of(first, second, relaying) is none
 }
 
-fn shared_days(first: [Visit], second: [Visit]) -> List<Int> {
-  List
-    .filled_by(8, day => Int(day))
-    .filter(day => first.any(visit => visit.day == day) and second.any(visit => visit.day == day))
-}
-
 // Returns whether a swap was suggested.
 fn check_against_model(first: [Visit], second: [Visit], ranges: Ranges) -> Bool {
-  shared = shared_days(first, second)
+  shared = model.shared_days(first, second)
   suggested = swap_of(first, second, ranges)
   var left = model.fewest_if_swapped(first, second, [], ranges)
   if suggested is some(swap) {
@@ -129,7 +123,7 @@ test "by the model, the same holds where nests lay again" {
   for seed in 0..1000 {
     var rng = random.new(seed)
     clutch = if seed < 40 { 2 } else { 1 }
-    ranges = model.with_relaying(edit rng, model.small_ranges(edit rng, clutch))
+    ranges = model.small_ranges(edit rng, clutch, may_lay_again: true)
     (first, second) =
       (model.relaying_visits(edit rng, clutch), model.relaying_visits(edit rng, clutch))
     suggested += Int(check_against_model(first, second, ranges))
@@ -141,15 +135,15 @@ test "by the model, the same holds where nests lay again" {
 // Mixes up two nests' true notes on random days. Returns how many days the suggested swap has.
 fn check_that_no_shorter_swap_would_do(seed: u64, clutch: Int, may_lay_again: Bool = false) -> Int {
   var rng = random.new(seed)
-  var ranges = model.small_ranges(edit rng, clutch)
-  var one = model.true_visits(edit rng, ranges)
-  other = model.true_visits(edit rng, ranges)
-  if may_lay_again {
-    ranges = model.with_relaying(edit rng, ranges)
-    one = model.relaying_visits(edit rng, clutch)
+  ranges = model.small_ranges(edit rng, clutch, may_lay_again)
+  one = if may_lay_again {
+    model.relaying_visits(edit rng, clutch)
+  } else {
+    model.true_visits(edit rng, ranges)
   }
 
-  shared = shared_days(one, other)
+  other = model.true_visits(edit rng, ranges)
+  shared = model.shared_days(one, other)
   (first, second) = model.swapped(one, other, shared.filter(_ => rng.chance(0.5)))
   days = swap_of(first, second, ranges)?.days else return 0
 
@@ -205,8 +199,8 @@ test "no shorter swap would do in many fixed cases where nests lay again" {
 fn random_pair(seed: u64) -> (Pair, List<Int>) {
   var rng = random.new(seed)
   clutch = 1 + rng.below(2)
-  var ranges = model.small_ranges(edit rng, clutch)
-  if rng.chance(0.7) { ranges = model.with_relaying(edit rng, ranges) }
+  may_lay_again = rng.chance(0.7)
+  ranges = model.small_ranges(edit rng, clutch, may_lay_again)
   first = model.relaying_visits(edit rng, clutch) + model.random_visits(edit rng, clutch)
   pair = Pair { first, second: model.relaying_visits(edit rng, clutch), ranges }
   (pair, pair.swappable_days())

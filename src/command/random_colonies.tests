@@ -18,8 +18,7 @@ data Colony { ranges: Ranges, nests: List<Nest>, entries: List<Text>, has_neighb
 
 fn random_colony(edit rng: random.Rng, may_lay_again: Bool) -> Colony {
   clutch = 1 + rng.below(2)
-  var ranges = model.small_ranges(edit rng, clutch)
-  if may_lay_again { ranges = model.with_relaying(edit rng, ranges) }
+  ranges = model.small_ranges(edit rng, clutch, may_lay_again)
 
   var rows = List<(Int, Visit)>()
   for number in nest_numbers {
