@@ -90,6 +90,36 @@ test "suspect entries come first, with their lines and their rivals" with scenar
   })
 }
 
+test "an alternative may name several entries" with scenarios {
+  with_tool(() => {
+    write_file("ranges", basic_ranges)
+    entries: List<Text> = [
+      "4,2026-11-01,1,0,clear", "4,2026-11-02,1,0,clear", "4,2026-12-11,0,1,clear",
+      "4,2026-12-12,0,1,clear", "4,2026-12-21,1,0,clear", "4,2026-12-22,1,0,clear",
+    ]
+    expect check(entries) == CommandResult {
+      exit_code: 1,
+      stdout: """
+        Checked 6 entries for 1 nest: 2 suspect entries, 0 possible swaps.
+        Look again at nest 4.
+
+        Suspect entries
+          Nest 4, 2026-12-21, line 6
+            Noted 1 egg, but the history has 1 chick.
+            Or this is right, and the notes are wrong on 2026-12-11 (line 4) and 2026-12-12 (line 5).
+          Nest 4, 2026-12-22, line 7
+            Noted 1 egg, but the history has 1 chick.
+            Or this is right, and the notes are wrong on 2026-12-11 (line 4) and 2026-12-12 (line 5).
+
+        Histories
+          Nest 4
+            Egg 1: laid by 2026-11-01, hatched by 2026-12-08, due to leave by 2027-03-08
+
+        """,
+    }
+  })
+}
+
 test "a mistyped year doesn't turn a forecast into the past" with scenarios {
   with_tool(() => {
     result = check(["1,2026-11-01,0,1,clear", "1,2026-11-04,0,1,clear", "1,2062-11-07,0,1,clear"])

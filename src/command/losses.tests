@@ -215,6 +215,72 @@ test "losses come before swaps, and are those of the notes as written" with scen
   })
 }
 
+test "a listed loss may rest on an entry that the report would swap" with scenarios {
+  with_tool(() => {
+    write_file("ranges", basic_ranges)
+    entries: List<Text> = [
+      "1,2026-11-06,2,0,clear", "1,2026-11-10,2,0,clear", "1,2026-11-14,1,0,clear",
+      "2,2026-11-02,1,0,clear", "2,2026-11-06,1,0,clear", "2,2026-11-10,1,0,clear",
+      "2,2026-11-14,2,0,clear",
+    ]
+    expect check(entries, "--losses 2026-11-14") == CommandResult {
+      exit_code: 1,
+      stdout: """
+        Checked 7 entries for 2 nests: 1 suspect entry, 1 possible swap.
+        Look again at nests 1 and 2.
+
+        Losses on 2026-11-14
+          Nest 1, line 4
+            Noted 1 egg, down from 2 eggs on 2026-11-10.
+
+        Possible swaps
+          Nests 1 and 2, on 2026-11-14
+            Swapping their notes would cut their contradictions from 1 to 0.
+
+        Suspect entries
+          Nest 2, 2026-11-14, line 8
+            Noted 2 eggs, but the history has 1 egg.
+
+        Histories
+          Nest 1
+            Egg 1: laid by 2026-11-04, lost by 2026-11-14
+            Egg 2: laid by 2026-11-06, due to hatch by 2026-12-13
+          Nest 2
+            Egg 1: laid by 2026-11-02, due to hatch by 2026-12-09
+
+        """,
+    }
+  })
+}
+
+test "an obscured view lists no loss, and nor do chicks of unknown age that are gone"
+    with scenarios {
+  with_tool(() => {
+    write_file("ranges", basic_ranges)
+    entries: List<Text> = [
+      "1,2026-11-02,1,0,clear", "1,2026-11-06,2,0,clear", "1,2026-12-14,1,0,obscured",
+      "3,2026-12-10,0,2,clear", "3,2026-12-14,0,0,clear",
+    ]
+    expect check(entries, "--losses 2026-12-14") == CommandResult {
+      stdout: """
+        Checked 5 entries for 2 nests: nothing is suspect.
+
+        Losses on 2026-12-14
+          None.
+
+        Histories
+          Nest 1
+            Egg 1: laid by 2026-11-02, overdue and not expected to hatch
+            Egg 2: laid by 2026-11-06, hatched by 2026-12-13, due to leave by 2027-03-13
+          Nest 3
+            Egg 1: laid by 2026-08-30, hatched by 2026-10-05, left by 2026-12-14
+            Egg 2: laid by 2026-09-01, hatched by 2026-10-05, left by 2026-12-14
+
+        """,
+    }
+  })
+}
+
 test "any day may be asked for, even one with no visits or outside the season" with scenarios {
   with_tool(() => {
     write_file("ranges", basic_ranges + each("", "season 2026-10-01 to 2027-04-30"))
@@ -225,6 +291,21 @@ test "any day may be asked for, even one with no visits or outside the season" w
     }
 
     expect check([], "--losses {day}").stdout == check([]).stdout + section
+  })
+}
+
+test "notes with no entries have no visits on the day" with scenarios {
+  with_tool(() => {
+    write_file("ranges", basic_ranges)
+    expect check([], "--losses 2026-11-10") == CommandResult {
+      stdout: """
+        Checked 0 entries for 0 nests: nothing is suspect.
+
+        Losses on 2026-11-10
+          No visits.
+
+        """,
+    }
   })
 }
 

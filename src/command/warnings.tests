@@ -86,6 +86,23 @@ test "a clutch that's large for a penguin is checked, after a warning" with scen
   })
 }
 
+test "a large clutch gets its warning even if no nest has that many eggs" with scenarios {
+  with_tool(() => {
+    write_file("ranges", basic_ranges.replace("clutch 2", "clutch 5"))
+    expect check(["1,2026-11-01,1,0,clear"]) == CommandResult {
+      stdout: """
+        Checked 1 entry for 1 nest: nothing is suspect.
+
+        Histories
+          Nest 1
+            Egg 1: laid by 2026-11-01, due to hatch by 2026-12-08
+
+        """,
+      stderr: "nestcheck: warning: with a clutch of 5, this may take very long\n",
+    }
+  })
+}
+
 test "there are no warnings when any input is refused" with scenarios {
   with_tool(() => {
     write_file("ranges", usual_ranges.replace("clutch 2", "clutch 5"))
