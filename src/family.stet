@@ -41,8 +41,8 @@ spec fn Window.holds(self, day: Int) -> Bool { @first <= day <= @last }
 // The part of the ranges that tightening takes for granted.
 pub spec fn Family.is_allowed(self, ranges: Ranges) -> Bool {
   @eggs.size <= ranges.clutch
-    and if @eggs.size > 0 and ranges.first_egg is some(season) {
-      season.first <= @eggs[0].laid.first and @eggs[0].laid.last <= season.last
+    and if @eggs.size > 0 and ranges.first_egg is some(first_egg) {
+      first_egg.first <= @eggs[0].laid.first and @eggs[0].laid.last <= first_egg.last
     }
 }
 
@@ -57,8 +57,8 @@ pub spec fn is_inside(inner: [Outline], outer: [Outline]) -> Bool {
 
 // Returns the family with one more egg, about which nothing is known but its fate.
 pub fn Family.with_egg(self, fate: Fate, ranges: Ranges) -> Family {
-  laid = if @eggs.is_empty() and ranges.first_egg is some(season) {
-    Window { first: season.first, last: season.last }
+  laid = if @eggs.is_empty() and ranges.first_egg is some(first_egg) {
+    Window { first: first_egg.first, last: first_egg.last }
   } else {
     any_day
   }

@@ -50,17 +50,17 @@ pub fn Egg.is_possible(self, ranges: Ranges) -> Bool {
 
 pub fn Clutch.is_possible(self, ranges: Ranges) -> Bool {
   @eggs.size <= ranges.clutch
-    and @starts_in_season(ranges)
+    and @keeps_to_first_egg(ranges)
     and @eggs.all(egg => egg.is_possible(ranges))
     and every i in 1..@eggs.size {
       ranges.laying.least <= @eggs[i].laid - @eggs[i - 1].laid <= ranges.laying.most
     }
 }
 
-fn Clutch.starts_in_season(self, ranges: Ranges) -> Bool {
-  season = ranges.first_egg else return true
+fn Clutch.keeps_to_first_egg(self, ranges: Ranges) -> Bool {
+  first_egg = ranges.first_egg else return true
   egg = @eggs.first() else return true
-  season.first <= egg.laid <= season.last
+  first_egg.first <= egg.laid <= first_egg.last
 }
 
 pub fn agrees(visit: Visit, eggs: Int, chicks: Int) -> Bool {

@@ -1,4 +1,4 @@
-import ./ranges { Season }
+import ./ranges { DateRange }
 import ./samples { clear, obscured, relaying, usual }
 
 fn life(fate: Fate, laid: Day, incubation: Int, stay: Int) -> Egg {
@@ -18,15 +18,15 @@ test "a life keeps to the ranges, whose ends are included" {
   expect life(:fails, 0, incubation, stay).is_possible(usual) == (incubation != 0 and stay == 0)
 }
 
-test "a clutch keeps to its size, its laying range and the season" {
+test "a clutch keeps to its size, its laying range and first-egg" {
   expect laid_on([]).keeps_to(usual)
   expect laid_on([0, each(2, 4)]).keeps_to(usual)
   expect not laid_on([0, each(-3, 1, 5)]).keeps_to(usual)
   expect not laid_on([0, 3, 6]).keeps_to(usual)
 
-  seasonal = Ranges { ..usual, first_egg: Season { first: 10, last: 20 } }
+  with_first_egg = Ranges { ..usual, first_egg: DateRange { first: 10, last: 20 } }
   first = each(9, 10, 20, 21)
-  expect laid_on([first, first + 3]).keeps_to(seasonal) == (first is 10 | 20)
+  expect laid_on([first, first + 3]).keeps_to(with_first_egg) == (first is 10 | 20)
 }
 
 test "what happens on a day is seen on that day" {
@@ -78,13 +78,13 @@ test "only a clutch that's wholly lost is replaced" {
   expect not History { first: unfinished, replacement }.keeps_to(relaying)
 }
 
-test "each clutch keeps to the ranges by itself, and only the first to the season" {
-  seasonal = Ranges { ..relaying, first_egg: Season { first: 0, last: 0 } }
-  expect laid_again_on([25, 28]).keeps_to(seasonal)
-  expect not laid_again_on([25, 30]).keeps_to(seasonal)
-  expect not laid_again_on([25, 28, 31]).keeps_to(seasonal)
+test "each clutch keeps to the ranges by itself, and only the first to first-egg" {
+  with_first_egg = Ranges { ..relaying, first_egg: DateRange { first: 0, last: 0 } }
+  expect laid_again_on([25, 28]).keeps_to(with_first_egg)
+  expect not laid_again_on([25, 30]).keeps_to(with_first_egg)
+  expect not laid_again_on([25, 28, 31]).keeps_to(with_first_egg)
   expect not laid_again_on([25])
-    .keeps_to(Ranges { ..seasonal, first_egg: Season { first: 25, last: 25 } })
+    .keeps_to(Ranges { ..with_first_egg, first_egg: DateRange { first: 25, last: 25 } })
 }
 
 test "a first clutch is seen by an entry that fits, and notes some of it" {

@@ -173,8 +173,8 @@ pub fn Lifecycle.of(ranges: Ranges, max_moves: Int) -> Lifecycle? {
     nodes,
     moves,
     contents: contents.items,
-    opens: ranges.first_egg.map(season => season.first - 1) else dawn,
-    closes: ranges.first_egg.map(season => Int(season.last)) else forever,
+    opens: ranges.first_egg.map(first_egg => first_egg.first - 1) else dawn,
+    closes: ranges.first_egg.map(first_egg => Int(first_egg.last)) else forever,
   }
 }
 

@@ -2,7 +2,7 @@
 // program's code.
 import random
 import ./notes { View, Visit }
-import ./ranges { Ranges, Season, Span }
+import ./ranges { Ranges, DateRange, Span }
 
 const last_visit = 7
 
@@ -14,7 +14,7 @@ pub fn small_ranges(edit rng: random.Rng, clutch: Int, may_lay_again: Bool = fal
     laying: small_span(edit rng),
     incubation: small_span(edit rng),
     leaving: small_span(edit rng),
-    first_egg: if rng.chance(0.3) { Season { first, last: first + rng.below(3) } } else { none },
+    first_egg: if rng.chance(0.3) { DateRange { first, last: first + rng.below(3) } } else { none },
     relaying: if may_lay_again { small_span(edit rng) } else { none },
   }
 }
@@ -63,7 +63,7 @@ pub data Life { laid: Int, hatched: Int?, gone: Int, is_setback: Bool }
 // What a careful worker would note at a nest with a full clutch, on most of the days.
 pub fn true_visits(edit rng: random.Rng, ranges: Ranges) -> List<Visit> {
   var lives = List<Life>()
-  var laid = ranges.first_egg.map(season => Int(season.first)) else rng.below(4)
+  var laid = ranges.first_egg.map(first_egg => Int(first_egg.first)) else rng.below(4)
   for _ in 0..ranges.clutch {
     choices = lives_from(laid, ranges)
     lives.push(choices[rng.below(choices.size)])
@@ -86,8 +86,8 @@ pub fn true_visits(edit rng: random.Rng, ranges: Ranges) -> List<Visit> {
 // history.
 pub fn fewest(visits: [Visit], ranges: Ranges) -> (Int, Int, Int) {
   // A clutch that starts before day -12 has nothing left by day 0 but eggs that never hatch.
-  (first, last) = if ranges.first_egg is some(season) {
-    (Int(season.first), Int(season.last))
+  (first, last) = if ranges.first_egg is some(first_egg) {
+    (Int(first_egg.first), Int(first_egg.last))
   } else {
     (-12, last_visit + 1)
   }

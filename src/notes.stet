@@ -1,6 +1,6 @@
 // The field workers' notes, and the CSV file that holds them.
 import time
-import ./ranges { Season }
+import ./ranges { DateRange }
 import ./sheet { BadCell, Row }
 
 pub type NestNumber = Int where it >= 0
@@ -29,7 +29,7 @@ pub data Notes { nests: List<Nest>, repeats: List<Repeat> }
 
 data Entry { nest: NestNumber, visit: Visit, contents: Text }
 
-pub fn parse(text: Str, season: Season? = none) -> Notes {
+pub fn parse(text: Str, season: DateRange? = none) -> Notes {
   claim if succeeds { are_within(result.nests, season) }
 
   columns = ["nest", "date", "eggs", "chicks", "view"]
@@ -37,7 +37,7 @@ pub fn parse(text: Str, season: Season? = none) -> Notes {
   Notes { nests: by_nest(entries), repeats: repeats_in(entries) }
 }
 
-pub spec fn are_within(nests: [Nest], season: Season?) -> Bool {
+pub spec fn are_within(nests: [Nest], season: DateRange?) -> Bool {
   if season is some(days) {
     every nest in nests {
       every visit in nest.visits { days.first <= visit.day <= days.last }
@@ -88,7 +88,7 @@ fn repeats_in(entries: [Entry]) -> List<Repeat> {
   repeats
 }
 
-fn parse_entry(row: Row, season: Season?) -> Entry {
+fn parse_entry(row: Row, season: DateRange?) -> Entry {
   // The season comes first, so that no other slip on the line keeps it from being mentioned.
   typed_day = time.Date.parse(row.cell("date"))?.day_number()
   if typed_day is some(day) and season is some(days) and not days.has(day) {

@@ -1,6 +1,6 @@
 const header = "nest,date,eggs,chicks,view\n"
 
-fn problems_in(text: Str, season: Season? = none) -> List<Text> {
+fn problems_in(text: Str, season: DateRange? = none) -> List<Text> {
   _ = parse(text, season) catch e { return e.problems }
   []
 }
@@ -58,7 +58,7 @@ test "every bad line is reported" {
 }
 
 test "just the entries outside the season are refused" (days: List<u8>, first: u8, length: u8) {
-  season = Season { first, last: Int(first) + length }
+  season = DateRange { first, last: Int(first) + length }
   text = header + days.map(day => "1,{time.Date.from_day_number(day)},,,obscured\n").join("")
   var outside = List<Int>()
   for at, day in days {
@@ -75,7 +75,7 @@ test "dates outside the season are reported along with other bad lines, and befo
   text = header
     + "1,1970-01-01,0,0,clear\n1,1970-01-02,0,0,clear\n1,today,0,0,clear\n"
     + "1,1970-01-03,0,0,clear\nA1,1970-01-03,0,0,clear\nA1,1970-01-04,x,0,foggy\n"
-  expect problems_in(text, Season { first: 1, last: 2 }) == [
+  expect problems_in(text, DateRange { first: 1, last: 2 }) == [
     `line 2: date should be in the season (1970-01-02 to 1970-01-03), not "1970-01-01"`,
     `line 4: date should be a date such as 2026-11-05, not "today"`,
     `line 6: nest should be a whole number, not "A1"`,

@@ -5,24 +5,24 @@ import time
 pub type Days = u16 where it >= 1
 pub type ClutchSize = u8 where it >= 1
 
-// Both ends of a span or a season are included.
+// Both ends of a span or a range of dates are included.
 pub data Span { least: Days, most: Days } where least <= most
-pub data Season { first: time.DayNumber, last: time.DayNumber } where first <= last
+pub data DateRange { first: time.DayNumber, last: time.DayNumber } where first <= last
 
-pub fn Season.has(self, day: time.DayNumber) -> Bool { @first <= day <= @last }
+pub fn DateRange.has(self, day: time.DayNumber) -> Bool { @first <= day <= @last }
 
-pub fn Season.text(self) -> Text {
+pub fn DateRange.text(self) -> Text {
   "{time.Date.from_day_number(@first)} to {time.Date.from_day_number(@last)}"
 }
 
 pub data Ranges {
-  clutch: ClutchSize,      // The most eggs that are laid in one clutch.
-  laying: Span,            // From one egg to the next.
-  incubation: Span,        // From laying to hatching.
-  leaving: Span,           // From hatching to leaving the nest.
-  relaying: Span? = none,  // From a clutch's last loss to its replacement's first egg.
-  first_egg: Season? = none,
-  season: Season? = none,  // Limits the entries' dates, and not a history's.
+  clutch: ClutchSize,            // The most eggs that are laid in one clutch.
+  laying: Span,                  // From one egg to the next.
+  incubation: Span,              // From laying to hatching.
+  leaving: Span,                 // From hatching to leaving the nest.
+  relaying: Span? = none,        // From a clutch's last loss to its replacement's first egg.
+  first_egg: DateRange? = none,  // When the first clutch may start.
+  season: DateRange? = none,     // Limits the entries' dates, and not a history's.
 }
 
 table Setting | word: Str    | example: Str {
@@ -48,8 +48,8 @@ pub fn parse(text: Str) -> Ranges {
     incubation: required(lines, :incubation).span(),
     leaving: required(lines, :leaving).span(),
     relaying: if lines.get(:relaying) is some(line) { line.span() } else { none },
-    first_egg: if lines.get(:first_egg) is some(line) { line.season() } else { none },
-    season: if lines.get(:season) is some(line) { line.season() } else { none },
+    first_egg: if lines.get(:first_egg) is some(line) { line.date_range() } else { none },
+    season: if lines.get(:season) is some(line) { line.date_range() } else { none },
   }
 }
 
@@ -100,12 +100,12 @@ fn Line.span(self) -> Span {
 
 fn parse_days(word: Str) -> Days? { Days.of(try word.to_int()) }
 
-fn Line.season(self) -> Season {
+fn Line.date_range(self) -> DateRange {
   if @values is [from, "to", to]
       and time.Date.parse(from) is some(first)
       and time.Date.parse(to) is some(last)
       and first <= last {
-    return Season { first: first.day_number(), last: last.day_number() }
+    return DateRange { first: first.day_number(), last: last.day_number() }
   }
 
   fail @expected("two dates, the earlier first")

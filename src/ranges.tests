@@ -15,8 +15,8 @@ test "settings come in any order and case, with comments and a byte-order mark" 
     incubation: Span { least: 34, most: 37 },
     leaving: Span { least: 70, most: 90 },
     relaying: Span { least: 10, most: 20 },
-    first_egg: Season { first: 1, last: 30 },
-    season: Season { first: 0, last: 31 },
+    first_egg: DateRange { first: 1, last: 30 },
+    season: DateRange { first: 0, last: 31 },
   }
 }
 
@@ -51,9 +51,9 @@ test "a bad span is refused" {
     == `line 5: expected two numbers of days from 1 to 65535, the smaller first, as in "relaying 10 to 20"`
 }
 
-test "a bad season is refused" {
-  season = each("2026-11-02 to 2026-11-01", "2026-02-30 to 2026-11-01", "1 to 2")
+test "a bad range of dates is refused" {
+  dates = each("2026-11-02 to 2026-11-01", "2026-02-30 to 2026-11-01", "1 to 2")
   setting = each("first-egg", "season")
-  expect refusal("{usual}{setting} {season}")
+  expect refusal("{usual}{setting} {dates}")
     .starts_with("line 5: expected two dates, the earlier first, as in \"{setting} ")
 }

@@ -275,8 +275,8 @@ fn check_clutch(lives: [Life], ranges: Ranges) {
     expect is_within(lives[at].laid - lives[at - 1].laid, ranges.laying)
   }
 
-  if ranges.first_egg is some(season) and lives.first() is some(life) {
-    expect season.first <= life.laid <= season.last
+  if ranges.first_egg is some(first_egg) and lives.first() is some(life) {
+    expect first_egg.first <= life.laid <= first_egg.last
   }
 }
 

@@ -11,7 +11,7 @@ import ./history {
   Clutch, History, Loss, each_clutch_answers_for_its_side, laid_in_order, one_clutch_at_a_time,
 }
 import ./notes { Visit }
-import ./ranges { Ranges, Season, Span }
+import ./ranges { Ranges, DateRange, Span }
 import ./search { cost_of }
 
 // Returns the best history if it needs fewer than `limit` corrections, which none of one clutch
@@ -63,7 +63,7 @@ pub fn best_below(visits: [Visit], ranges: Ranges, limit: Size, entries: [Visit]
 
     if view.shows_empty_nest() and first_seen < view.day < last_seen {
       last = min(view.day + question.relaying.most, last_seen)
-      best.try_days(Season { first: view.day + 1, last }, view, question)
+      best.try_days(DateRange { first: view.day + 1, last }, view, question)
     }
   }
 
@@ -105,7 +105,7 @@ spec fn Best.follows(self, earlier: Best, question: Question) -> Bool {
 
 // Searches the histories in which this view shows the empty nest, and laying starts again on one of
 // these days.
-fn Best.try_days(edit self, days: Season, view: Visit, question: Question) {
+fn Best.try_days(edit self, days: DateRange, view: Visit, question: Question) {
   proved require question.entries.has(view) and view.shows_empty_nest() and view.day < days.first
   claim @follows(old self, question)
   claim every rival: History {
@@ -130,13 +130,13 @@ fn Best.try_days(edit self, days: Season, view: Visit, question: Question) {
   // So both halves have days.
   prove days.first < days.last
   middle = (days.first + days.last).floor_div(2)
-  @try_days(Season { ..days, first: middle + 1 }, view, question)
-  @try_days(Season { ..days, last: middle }, view, question)
+  @try_days(DateRange { ..days, first: middle + 1 }, view, question)
+  @try_days(DateRange { ..days, last: middle }, view, question)
 }
 
 // Each of the two clutches is the best that suits one of the days, but maybe not the same day.
 // Returns none if together they need `limit` corrections or more.
-fn Question.best_on_each_side(self, cut: time.DayNumber, days: Season, limit: Size) -> History? {
+fn Question.best_on_each_side(self, cut: time.DayNumber, days: DateRange, limit: Size) -> History? {
   proved require cut < days.first
   claim if result is some(history) { @suits_each_side(history, cut, days) }
   claim every rival: History {
@@ -174,7 +174,7 @@ fn Question.best_on_each_side(self, cut: time.DayNumber, days: Season, limit: Si
   History { first, replacement }
 }
 
-fn Question.loss_before(self, cut: time.DayNumber, days: Season) -> Loss {
+fn Question.loss_before(self, cut: time.DayNumber, days: DateRange) -> Loss {
   Loss {
     first: days.first - @relaying.most,
     last: min(cut, days.last - @relaying.least),

@@ -1,7 +1,7 @@
 import random
 import ./history { Fate, forever }
 import ./model
-import ./ranges { Season }
+import ./ranges { DateRange }
 import ./samples { clear, obscured, usual }
 
 fn suspect_days(visits: [Visit], ranges: Ranges = usual) -> List<Int> {
@@ -111,9 +111,9 @@ test "an overdue egg that's then hidden isn't lost" {
     == [Egg { fate: :fails, laid: 0, opened: forever, gone: forever }]
 }
 
-test "an egg before the season is suspect" {
-  seasonal = Ranges { ..usual, first_egg: Season { first: 10, last: 20 } }
-  expect suspect_days([clear(9, 1, 0), clear(12, 1, 0)], seasonal) == [9]
+test "an egg before first-egg begins is suspect" {
+  with_first_egg = Ranges { ..usual, first_egg: DateRange { first: 10, last: 20 } }
+  expect suspect_days([clear(9, 1, 0), clear(12, 1, 0)], with_first_egg) == [9]
 }
 
 test "a limit is exact" {

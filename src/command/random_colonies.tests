@@ -5,7 +5,7 @@ import server/scenarios { CommandResult, write_file }
 import ../main { check, repeat_warning, unvisited_warning, with_tool }
 import ../model
 import ../notes { Nest, Visit }
-import ../ranges { Ranges, Season }
+import ../ranges { Ranges, DateRange }
 import ../reader
 
 // Drawing and running a colony
@@ -105,7 +105,7 @@ fn Colony.check_warnings(self, plain: CommandResult) {
 fn Colony.check_shortest_season(self, plain: CommandResult) {
   days = @nests.flat_map(nest => nest.visits).map(visit => visit.day)
   if days.min() is some(first) and days.max() is some(last) {
-    ranges = Ranges { ..@ranges, season: Season { first, last } }
+    ranges = Ranges { ..@ranges, season: DateRange { first, last } }
     expect Colony { ..self, ranges }.run() == plain
   }
 }

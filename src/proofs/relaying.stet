@@ -5,7 +5,7 @@ spec fn Question.suits_each_side(
   self,
   history: History,
   cut: time.DayNumber,
-  days: Season,
+  days: DateRange,
 ) -> Bool {
   clutch_search.qualifies(history.first, @ranges, @loss_before(cut, days))
     and history.replacement.is_possible(Ranges { ..@ranges, first_egg: days })
@@ -46,7 +46,7 @@ proof fn a_member_suits_each_side(
   history: History,
   question: Question,
   cut: time.DayNumber,
-  days: Season,
+  days: DateRange,
 ) {
   require question.allows(history)
     and is_among(history, cut, days.first, days.last)
@@ -60,7 +60,12 @@ proof fn a_member_suits_each_side(
   }
 }
 
-proof fn sides_are_apart(history: History, question: Question, cut: time.DayNumber, days: Season) {
+proof fn sides_are_apart(
+  history: History,
+  question: Question,
+  cut: time.DayNumber,
+  days: DateRange,
+) {
   require question.suits_each_side(history, cut, days) and cut < days.first
 
   claim history.is_cut_at(cut, question.ranges)
@@ -70,7 +75,7 @@ proof fn corrections_add_up(
   history: History,
   question: Question,
   cut: time.DayNumber,
-  days: Season,
+  days: DateRange,
   before: [Visit],
   after: [Visit],
 ) {
@@ -94,7 +99,7 @@ proof fn sides_that_agree_are_possible(
   history: History,
   question: Question,
   view: Visit,
-  days: Season,
+  days: DateRange,
 ) {
   require question.suits_each_side(history, view.day, days)
     and history.lays_again_on_time(question.ranges)
