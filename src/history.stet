@@ -117,12 +117,12 @@ pub fn History.left_between(self, first: Int, last: Int) -> Int {
 
 pub fn History.setbacks(self) -> Size { @first.setbacks() + @replacement.setbacks() }
 
-// The history keeps to the ranges, and these entries bear out any replacement.
-pub spec fn History.is_possible(self, ranges: Ranges, entries: [Visit]) -> Bool {
+// The history keeps to the ranges, and the entries given as evidence bear out any replacement.
+pub spec fn History.is_possible(self, ranges: Ranges, evidence: [Visit]) -> Bool {
   @keeps_to(ranges)
     and if @has_replacement() {
-      entries.any(visit => @is_first_clutch_seen(visit))
-        and entries.any(visit => @is_seen_empty(visit))
+      evidence.any(visit => @is_first_clutch_seen(visit))
+        and evidence.any(visit => @is_seen_empty(visit))
     }
 }
 

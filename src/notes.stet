@@ -27,14 +27,15 @@ pub data Repeat { line: Size, first: Size }
 // The nests are in order of number, each with its visits in order of date, repeated or not.
 pub data Notes { nests: List<Nest>, repeats: List<Repeat> }
 
-data Entry { nest: NestNumber, visit: Visit, contents: Text }
+// A row's entry, before it's filed under its nest. `contents` is for finding repeats.
+data ParsedRow { nest: NestNumber, visit: Visit, contents: Text }
 
 pub fn parse(text: Str, season: DateRange? = none) -> Notes {
   claim if succeeds { are_within(result.nests, season) }
 
   columns = ["nest", "date", "eggs", "chicks", "view"]
-  entries = sheet.read_rows(text, columns, row => parse_entry(row, season))
-  Notes { nests: by_nest(entries), repeats: repeats_in(entries) }
+  rows = sheet.read_rows(text, columns, row => parse_row(row, season))
+  Notes { nests: by_nest(rows), repeats: repeats_in(rows) }
 }
 
 pub spec fn are_within(nests: [Nest], season: DateRange?) -> Bool {
@@ -46,49 +47,47 @@ pub spec fn are_within(nests: [Nest], season: DateRange?) -> Bool {
 }
 
 // No entry is lost, repeated, made up or filed under another nest.
-fn by_nest(entries: [Entry]) -> List<Nest> {
-  claim every entry in entries { result.any(nest => nest.number == entry.nest) }
+fn by_nest(rows: [ParsedRow]) -> List<Nest> {
+  claim every row in rows { result.any(nest => nest.number == row.nest) }
   claim every i in 1..result.size { result[i - 1].number < result[i].number }
-  claim every nest in result {
-    has_just(nest, entries.filter(entry => entry.nest == nest.number))
-  }
+  claim every nest in result { has_just(nest, rows.filter(row => row.nest == nest.number)) }
 
   claim every nest in result {
-    every visit in nest.visits { entries.any(entry => entry.visit == visit) }
+    every visit in nest.visits { rows.any(row => row.visit == visit) }
   }
 
-  entries
-    .group_by(entry => entry.nest)
+  rows
+    .group_by(row => row.nest)
     .map((number, own) => nest_of(number, own))
     .sorted_by(nest => nest.number)
 }
 
-// The nest's visits are those of these entries, in order of date.
-spec fn has_just(nest: Nest, entries: [Entry]) -> Bool {
+// The nest's visits are those of these rows, in order of date.
+spec fn has_just(nest: Nest, rows: [ParsedRow]) -> Bool {
   opaque
-  is_permutation(nest.visits, entries.map(entry => entry.visit))
+  is_permutation(nest.visits, rows.map(row => row.visit))
     and every i in 1..nest.visits.size { nest.visits[i - 1].day <= nest.visits[i].day }
 }
 
-fn nest_of(number: NestNumber, entries: [Entry]) -> Nest {
-  claim result.number == number and has_just(result, entries)
-  claim every visit in result.visits { entries.any(entry => entry.visit == visit) }
+fn nest_of(number: NestNumber, rows: [ParsedRow]) -> Nest {
+  claim result.number == number and has_just(result, rows)
+  claim every visit in result.visits { rows.any(row => row.visit == visit) }
 
-  Nest { number, visits: entries.map(entry => entry.visit).sorted_by(visit => visit.day) }
+  Nest { number, visits: rows.map(row => row.visit).sorted_by(visit => visit.day) }
 }
 
-fn repeats_in(entries: [Entry]) -> List<Repeat> {
+fn repeats_in(rows: [ParsedRow]) -> List<Repeat> {
   var first_lines = Map<Str, Size>(), repeats = List<Repeat>()
-  for entry in entries {
-    line = entry.visit.line
-    first = first_lines.get_or_insert(entry.contents, line)
+  for row in rows {
+    line = row.visit.line
+    first = first_lines.get_or_insert(row.contents, line)
     if first != line { repeats.push(Repeat { line, first }) }
   }
 
   repeats
 }
 
-fn parse_entry(row: Row, season: DateRange?) -> Entry {
+fn parse_row(row: Row, season: DateRange?) -> ParsedRow {
   // The season comes first, so that no other slip on the line keeps it from being mentioned.
   typed_day = time.Date.parse(row.cell("date"))?.day_number()
   if typed_day is some(day) and season is some(days) and not days.has(day) {
@@ -107,7 +106,7 @@ fn parse_entry(row: Row, season: DateRange?) -> Entry {
     view,
   }
 
-  Entry { nest, visit, contents: row.contents() }
+  ParsedRow { nest, visit, contents: row.contents() }
 }
 
 // A blank is only a minimum of 0 if the view was obscured. In a clear view, reading it as 0 could

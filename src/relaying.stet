@@ -15,35 +15,37 @@ import ./ranges { Ranges, DateRange, Span }
 import ./search { cost_of }
 
 // Returns the best history if it needs fewer than `limit` corrections, which none of one clutch
-// does. The corrections are to `visits`, while the replacement is borne out by `entries`.
-pub fn best_below(visits: [Visit], ranges: Ranges, limit: Size, entries: [Visit]) -> History? {
+// does. Corrections are to the `counted` entries, while the `evidence` bears out the replacement.
+pub fn best_below(counted: [Visit], ranges: Ranges, limit: Size, evidence: [Visit]) -> History? {
   proved require every single: History {
     if single.keeps_to(ranges) and not single.has_replacement() {
-      single.corrections(visits) >= limit
+      single.corrections(counted) >= limit
     }
   }
 
   claim if result is some(history) {
-    search.is_best(history, visits, ranges, entries) and history.corrections(visits) < limit
+    search.is_best(history, counted, ranges, evidence) and history.corrections(counted) < limit
   }
 
   claim if result is none {
     every rival: History {
-      if rival.is_possible(ranges, entries) { rival.corrections(visits) >= limit }
+      if rival.is_possible(ranges, evidence) { rival.corrections(counted) >= limit }
     }
   }
 
   if limit == 0 { return none }
-  question = Question { visits, entries, ranges, relaying: try ranges.relaying }
+  question = Question { counted, evidence, ranges, relaying: try ranges.relaying }
   prove every rival: History {
-    if question.allows(rival) and rival.corrections(visits) < limit { is_seen_after(rival, visits) }
+    if question.allows(rival) and rival.corrections(counted) < limit {
+      is_seen_after(rival, counted)
+    }
   } by {
     a_useful_replacement_is_seen(rival, question, limit)
   }
 
   // The first clutch has to be seen, and a replacement that isn't seen would clear no suspect.
-  first_seen = try days_in_use(entries).min()
-  last_seen = try days_in_use(visits).max()
+  first_seen = try days_in_use(evidence).min()
+  last_seen = try days_in_use(counted).max()
 
   var best = Best {
     history: none,
@@ -51,13 +53,13 @@ pub fn best_below(visits: [Visit], ranges: Ranges, limit: Size, entries: [Visit]
   }
 
   spec start = best
-  for at, view in entries {
+  for at, view in evidence {
     invariant best.follows(start, question)
     invariant every rival: History {
       if question.allows(rival)
-          and rival.corrections(visits) < limit
-          and entries[..at].any(entry => rival.is_seen_empty(entry)) {
-        best.to_beat <= cost_of(rival, visits)
+          and rival.corrections(counted) < limit
+          and evidence[..at].any(visit => rival.is_seen_empty(visit)) {
+        best.to_beat <= cost_of(rival, counted)
       }
     }
 
@@ -80,10 +82,10 @@ fn days_in_use(visits: [Visit]) -> List<time.DayNumber> {
 }
 
 // What stays the same throughout a search.
-data Question { visits: [Visit], entries: [Visit], ranges: Ranges, relaying: Span }
+data Question { counted: [Visit], evidence: [Visit], ranges: Ranges, relaying: Span }
   where ranges.relaying == relaying
 
-spec fn Question.allows(self, history: History) -> Bool { history.is_possible(@ranges, @entries) }
+spec fn Question.allows(self, history: History) -> Bool { history.is_possible(@ranges, @evidence) }
 
 // The first clutch is lost by the day of the cut, and the next egg is laid from `first` to `last`.
 spec fn is_among(history: History, cut: Int, first: Int, last: Int) -> Bool {
@@ -100,24 +102,24 @@ spec fn Best.follows(self, earlier: Best, question: Question) -> Bool {
     or @to_beat < earlier.to_beat
       and @history is some(history)
       and question.allows(history)
-      and @to_beat == cost_of(history, question.visits)
+      and @to_beat == cost_of(history, question.counted)
 }
 
 // Searches the histories in which this view shows the empty nest, and laying starts again on one of
 // these days.
 fn Best.try_days(edit self, days: DateRange, view: Visit, question: Question) {
-  proved require question.entries.has(view) and view.shows_empty_nest() and view.day < days.first
+  proved require question.evidence.has(view) and view.shows_empty_nest() and view.day < days.first
   claim @follows(old self, question)
   claim every rival: History {
     if question.allows(rival) and is_among(rival, view.day, days.first, days.last) {
-      @to_beat <= cost_of(rival, question.visits)
+      @to_beat <= cost_of(rival, question.counted)
     }
   }
 
   // A replacement may tie with another on corrections, but has to beat one clutch outright.
   limit = @to_beat.corrections + @to_beat.replacements
   history = question.best_on_each_side(view.day, days, limit) else return
-  floor = cost_of(history, question.visits)
+  floor = cost_of(history, question.counted)
   if not (floor < @to_beat) { return }
 
   if history.lays_again_on_time(question.ranges) {
@@ -142,15 +144,15 @@ fn Question.best_on_each_side(self, cut: time.DayNumber, days: DateRange, limit:
   claim every rival: History {
     if @allows(rival) and is_among(rival, cut, days.first, days.last) {
       if result is some(history) {
-        cost_of(history, @visits) <= cost_of(rival, @visits)
+        cost_of(history, @counted) <= cost_of(rival, @counted)
       } else {
-        rival.corrections(@visits) >= limit
+        rival.corrections(@counted) >= limit
       }
     }
   }
 
-  before = @visits.filter(visit => visit.day <= cut)
-  after = @visits.filter(visit => visit.day > cut)
+  before = @counted.filter(visit => visit.day <= cut)
+  after = @counted.filter(visit => visit.day > cut)
   prove every rival: History {
     if @allows(rival) and is_among(rival, cut, days.first, days.last) {
       @suits_each_side(rival, cut, days)
@@ -161,7 +163,7 @@ fn Question.best_on_each_side(self, cut: time.DayNumber, days: DateRange, limit:
 
   prove every history: History {
     if @suits_each_side(history, cut, days) {
-      history.corrections(@visits)
+      history.corrections(@counted)
         == history.first.corrections(before) + history.replacement.corrections(after)
     }
   } by {
@@ -178,6 +180,6 @@ fn Question.loss_before(self, cut: time.DayNumber, days: DateRange) -> Loss {
   Loss {
     first: days.first - @relaying.most,
     last: min(cut, days.last - @relaying.least),
-    sightings: @entries.filter(entry => entry.notes_egg_or_chick() and entry.day < cut),
+    sightings: @evidence.filter(visit => visit.notes_egg_or_chick() and visit.day < cut),
   }
 }

@@ -19,11 +19,11 @@ pub fn cost_of(history: History, visits: [Visit]) -> Cost {
   }
 }
 
-// The corrections are to `visits`, while any replacement is borne out by `entries`. Those are the
-// same, unless a caller is weighing the entries in another way.
-pub spec fn is_best(history: History, visits: [Visit], ranges: Ranges, entries: [Visit]) -> Bool {
-  history.is_possible(ranges, entries) and every rival: History {
-    if rival.is_possible(ranges, entries) { cost_of(history, visits) <= cost_of(rival, visits) }
+// Corrections are to the `counted` entries, while any replacement is borne out by the `evidence`.
+// Both are the nest's visits, unless a caller counts one of them twice or leaves some uncounted.
+pub spec fn is_best(history: History, counted: [Visit], ranges: Ranges, evidence: [Visit]) -> Bool {
+  history.is_possible(ranges, evidence) and every rival: History {
+    if rival.is_possible(ranges, evidence) { cost_of(history, counted) <= cost_of(rival, counted) }
   }
 }
 
@@ -141,24 +141,24 @@ pub proof fn relaying_only_clears_suspects(visits: [Visit], ranges: Ranges) {
 }
 
 // Returns the best history, if it needs fewer than `limit` corrections.
-pub fn best_below(visits: [Visit], ranges: Ranges, limit: Size, entries: [Visit]) -> History? {
+pub fn best_below(counted: [Visit], ranges: Ranges, limit: Size, evidence: [Visit]) -> History? {
   claim if result is some(history) {
-    is_best(history, visits, ranges, entries) and history.corrections(visits) < limit
+    is_best(history, counted, ranges, evidence) and history.corrections(counted) < limit
   }
 
   claim if result is none {
     every rival: History {
-      if rival.is_possible(ranges, entries) { rival.corrections(visits) >= limit }
+      if rival.is_possible(ranges, evidence) { rival.corrections(counted) >= limit }
     }
   }
 
   prove every single: History {
     if not single.has_replacement() {
-      cost_of(single, visits) == clutch_search.cost_of(single.first, visits)
+      cost_of(single, counted) == clutch_search.cost_of(single.first, counted)
     }
   }
 
-  single = clutch_search.best_below(visits, ranges, limit).map(first => History { first })
-  to_beat = single.map(history => history.corrections(visits)) else limit
-  relaying.best_below(visits, ranges, to_beat, entries) else single
+  single = clutch_search.best_below(counted, ranges, limit).map(first => History { first })
+  to_beat = single.map(history => history.corrections(counted)) else limit
+  relaying.best_below(counted, ranges, to_beat, evidence) else single
 }

@@ -40,16 +40,16 @@ pub spec fn is_fewest(
 ) -> Bool {
   is_enough = any one: History {
     any other: History {
-      one.is_possible(ranges, entries(first, second, days))
-        and other.is_possible(ranges, entries(second, first, days))
+      one.is_possible(ranges, swapped_visits(first, second, days))
+        and other.is_possible(ranges, swapped_visits(second, first, days))
         and total == misfits(one, first, second, days) + misfits(other, second, first, days)
     }
   }
 
   is_needed = every one: History {
     every other: History {
-      if one.is_possible(ranges, entries(first, second, days))
-          and other.is_possible(ranges, entries(second, first, days)) {
+      if one.is_possible(ranges, swapped_visits(first, second, days))
+          and other.is_possible(ranges, swapped_visits(second, first, days)) {
         total <= misfits(one, first, second, days) + misfits(other, second, first, days)
       }
     }
@@ -59,7 +59,7 @@ pub spec fn is_fewest(
 }
 
 // A nest answers for its neighbor's entries on the swapped days, and for its own on the rest.
-pub spec fn entries(own: [Visit], neighbors: [Visit], days: [Int]) -> [Visit] {
+pub spec fn swapped_visits(own: [Visit], neighbors: [Visit], days: [Int]) -> [Visit] {
   own.filter(visit => not days.has(visit.day)) + neighbors.filter(visit => days.has(visit.day))
 }
 
@@ -132,7 +132,8 @@ fn exchanged(own: [Visit], other: [Visit], days: [Int]) -> List<Visit> {
 
   claim every history: History {
     every ranges: Ranges {
-      history.is_possible(ranges, result) == history.is_possible(ranges, entries(own, other, days))
+      history.is_possible(ranges, result)
+        == history.is_possible(ranges, swapped_visits(own, other, days))
     }
   }
 
