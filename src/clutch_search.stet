@@ -4,7 +4,7 @@ part proofs/clutch_search
 import ./family {
   Family, counts_side_by_side, doubt_can_be_split, may_fit_members, members_cost_no_less,
 }
-import ./history { Clutch, Egg, Loss }
+import ./history { Clutch, Egg, Demand }
 import ./notes { Visit }
 import ./ranges { Ranges }
 import ./stages
@@ -39,13 +39,13 @@ pub fn earliness_of(clutch: Clutch) -> i128 { clutch.eggs.sum(egg => earliness(e
 fn earliness(egg: Egg) -> i128 { -(egg.laid + egg.opened + egg.gone) }
 
 // Whether the clutch is among those that are being searched.
-pub spec fn qualifies(clutch: Clutch, ranges: Ranges, loss: Loss?) -> Bool {
-  clutch.is_possible(ranges) and if loss is some(needed) { clutch.meets(needed) }
+pub spec fn qualifies(clutch: Clutch, ranges: Ranges, demand: Demand?) -> Bool {
+  clutch.is_possible(ranges) and if demand is some(needed) { clutch.meets(needed) }
 }
 
-pub spec fn is_best(clutch: Clutch, visits: [Visit], ranges: Ranges, loss: Loss?) -> Bool {
-  qualifies(clutch, ranges, loss) and every rival: Clutch {
-    if qualifies(rival, ranges, loss) { cost_of(clutch, visits) <= cost_of(rival, visits) }
+pub spec fn is_best(clutch: Clutch, visits: [Visit], ranges: Ranges, demand: Demand?) -> Bool {
+  qualifies(clutch, ranges, demand) and every rival: Clutch {
+    if qualifies(rival, ranges, demand) { cost_of(clutch, visits) <= cost_of(rival, visits) }
   }
 }
 
@@ -60,16 +60,16 @@ pub fn best_clutch(visits: [Visit], ranges: Ranges) -> Clutch {
   }
 }
 
-// Returns the best clutch, of those that meet any `loss`, if it needs fewer than `limit`
+// Returns the best clutch, of those that meet any `demand`, if it needs fewer than `limit`
 // corrections.
-pub fn best_below(visits: [Visit], ranges: Ranges, limit: Size, loss: Loss? = none) -> Clutch? {
+pub fn best_below(visits: [Visit], ranges: Ranges, limit: Size, demand: Demand? = none) -> Clutch? {
   claim if result is some(clutch) {
-    is_best(clutch, visits, ranges, loss) and clutch.corrections(visits) < limit
+    is_best(clutch, visits, ranges, demand) and clutch.corrections(visits) < limit
   }
 
   claim if result is none {
     every rival: Clutch {
-      if qualifies(rival, ranges, loss) { rival.corrections(visits) >= limit }
+      if qualifies(rival, ranges, demand) { rival.corrections(visits) >= limit }
     }
   }
 
@@ -78,27 +78,33 @@ pub fn best_below(visits: [Visit], ranges: Ranges, limit: Size, loss: Loss? = no
     to_beat: Cost { corrections: limit, setbacks: 0, eggs: 0, earliness: 0 },
   }
 
-  best.try_clutches(Family { eggs: [] }, visits, ranges, loss)
+  best.try_clutches(Family { eggs: [] }, visits, ranges, demand)
   best.clutch
 }
 
 type Best { clutch: Clutch?, to_beat: Cost }
 
 // The cost to beat only falls, and only to that of a clutch that qualifies, which is then kept.
-spec fn Best.follows(self, earlier: Best, visits: [Visit], ranges: Ranges, loss: Loss?) -> Bool {
+spec fn Best.follows(
+  self,
+  earlier: Best,
+  visits: [Visit],
+  ranges: Ranges,
+  demand: Demand?,
+) -> Bool {
   self == earlier
     or @to_beat < earlier.to_beat
       and @clutch is some(clutch)
-      and qualifies(clutch, ranges, loss)
+      and qualifies(clutch, ranges, demand)
       and @to_beat == cost_of(clutch, visits)
 }
 
 // Searches this family, and each that adds eggs to it.
-fn Best.try_clutches(edit self, family: Family, visits: [Visit], ranges: Ranges, loss: Loss?) {
+fn Best.try_clutches(edit self, family: Family, visits: [Visit], ranges: Ranges, demand: Demand?) {
   proved require family.is_allowed(ranges)
-  claim @follows(old self, visits, ranges, loss)
+  claim @follows(old self, visits, ranges, demand)
   claim every rival: Clutch {
-    if qualifies(rival, ranges, loss) and family.begins(rival) {
+    if qualifies(rival, ranges, demand) and family.begins(rival) {
       @to_beat <= cost_of(rival, visits)
     }
   }
@@ -112,23 +118,29 @@ fn Best.try_clutches(edit self, family: Family, visits: [Visit], ranges: Ranges,
   }
 
   if not (bound(family, []) < @to_beat) { return }
-  @try_family(family, visits, ranges, loss)
+  @try_family(family, visits, ranges, demand)
   if family.eggs.size >= ranges.clutch { return }
-  @try_clutches(family.with_egg(:fledges, ranges), visits, ranges, loss)
-  @try_clutches(family.with_egg(:dies, ranges), visits, ranges, loss)
-  @try_clutches(family.with_egg(:fails, ranges), visits, ranges, loss)
+  @try_clutches(family.with_egg(:fledges, ranges), visits, ranges, demand)
+  @try_clutches(family.with_egg(:dies, ranges), visits, ranges, demand)
+  @try_clutches(family.with_egg(:fails, ranges), visits, ranges, demand)
 }
 
-fn Best.try_family(edit self, take loose: Family, visits: [Visit], ranges: Ranges, loss: Loss?) {
+fn Best.try_family(
+  edit self,
+  take loose: Family,
+  visits: [Visit],
+  ranges: Ranges,
+  demand: Demand?,
+) {
   proved require loose.is_allowed(ranges)
-  claim @follows(old self, visits, ranges, loss)
+  claim @follows(old self, visits, ranges, demand)
   claim every rival: Clutch {
-    if qualifies(rival, ranges, loss) and (old loose).holds(rival) {
+    if qualifies(rival, ranges, demand) and (old loose).holds(rival) {
       @to_beat <= cost_of(rival, visits)
     }
   }
 
-  family = narrowed(loose, ranges, loss) else return
+  family = narrowed(loose, ranges, demand) else return
   floor = bound(family, visits)
   prove every rival: Clutch {
     if rival.is_possible(ranges) and family.holds(rival) { floor <= cost_of(rival, visits) }
@@ -139,7 +151,7 @@ fn Best.try_family(edit self, take loose: Family, visits: [Visit], ranges: Range
   if not (floor < @to_beat) { return }
 
   latest = family.latest()
-  in_doubt = doubts(family, latest, visits, loss)
+  in_doubt = doubts(family, latest, visits, demand)
   if in_doubt.is_empty() {
     prove latest.corrections(visits) <= floor.corrections
     prove cost_of(latest, visits) <= floor
@@ -165,31 +177,31 @@ fn Best.try_family(edit self, take loose: Family, visits: [Visit], ranges: Range
   // So no notes can reach the panic.
   prove halves is not none by { doubt_can_be_split(family, latest, middle, ranges) }
   (early, late) = halves else panic("clutches that differ on a day have an event in doubt")
-  @try_family(late, visits, ranges, loss)
-  @try_family(early, visits, ranges, loss)
+  @try_family(late, visits, ranges, demand)
+  @try_family(early, visits, ranges, demand)
 }
 
 // Drops clutches that can't qualify. Returns none if there are no others.
-fn narrowed(take loose: Family, ranges: Ranges, loss: Loss?) -> Family? {
+fn narrowed(take loose: Family, ranges: Ranges, demand: Demand?) -> Family? {
   proved require loose.is_allowed(ranges)
   claim if result is some(family) {
     family.is_allowed(ranges) and family.latest().is_possible(ranges)
   }
 
-  claim if result is some(family) and loss is some(needed) {
+  claim if result is some(family) and demand is some(needed) {
     family.latest().is_lost_between(needed.first, needed.last) and family.may_meet(needed)
   }
 
   claim every rival: Clutch {
-    if qualifies(rival, ranges, loss) and (old loose).holds(rival) {
+    if qualifies(rival, ranges, demand) and (old loose).holds(rival) {
       result is some(family) and family.holds(rival)
     }
   }
 
-  needed = loss else return loose.tightened(ranges)
+  needed = demand else return loose.tightened(ranges)
   family = try (try loose.lost_by(needed.last)).tightened(ranges)
   prove every rival: Clutch {
-    if qualifies(rival, ranges, loss) and family.holds(rival) { family.may_meet(needed) }
+    if qualifies(rival, ranges, demand) and family.holds(rival) { family.may_meet(needed) }
   } by {
     if needed.sightings.first_where(visit => rival.fits(visit)) is some(visit) {
       may_fit_members(family, rival, visit, ranges)
@@ -200,9 +212,9 @@ fn narrowed(take loose: Family, ranges: Ranges, loss: Loss?) -> Family? {
 }
 
 // The entries that the latest clutch doesn't fit, and that another in the family might gain by.
-fn doubts(family: Family, latest: Clutch, visits: [Visit], loss: Loss?) -> List<Visit> {
+fn doubts(family: Family, latest: Clutch, visits: [Visit], demand: Demand?) -> List<Visit> {
   misfits = visits.filter(visit => not latest.fits(visit) and family.may_fit(visit))
-  if misfits.is_empty() and loss is some(needed) and not latest.meets(needed) {
+  if misfits.is_empty() and demand is some(needed) and not latest.meets(needed) {
     return needed.sightings.filter(visit => family.may_fit(visit))
   }
 

@@ -1,7 +1,7 @@
 import ./samples { clear, obscured, usual }
 
 fn lost_clutch(visits: [Visit], first: i16, last: i16, sightings: [Visit]) -> List<Egg>? {
-  best_below(visits, usual, 1, Loss { first, last, sightings })?.eggs
+  best_below(visits, usual, 1, Demand { first, last, sightings })?.eggs
 }
 
 test "a clutch is lost as late as the days and the entries allow" {

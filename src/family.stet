@@ -2,7 +2,7 @@
 // may fall on any day of a window. The search rules out whole families without listing them.
 part proofs/family
 
-import ./history { Clutch, Day, Egg, Fate, Loss, dawn, forever }
+import ./history { Clutch, Day, Egg, Fate, Demand, dawn, forever }
 import ./notes { Visit }
 import ./ranges { Ranges }
 
@@ -193,9 +193,9 @@ pub fn Family.may_fit(self, visit: Visit) -> Bool {
   }
 }
 
-// This is only false if no clutch in the family meets the loss.
-pub fn Family.may_meet(self, loss: Loss) -> Bool {
-  @eggs.any(egg => egg.gone.last >= loss.first) and loss.sightings.any(visit => @may_fit(visit))
+// This is only false if no clutch in the family meets the demand.
+pub fn Family.may_meet(self, demand: Demand) -> Bool {
+  @eggs.any(egg => egg.gone.last >= demand.first) and demand.sightings.any(visit => @may_fit(visit))
 }
 
 fn Outline.must_be_egg_on(self, day: Int) -> Bool { @laid.last <= day < @opened.first }

@@ -90,12 +90,12 @@ pub fn Clutch.is_lost_between(self, first: Int, last: Int) -> Bool {
   @is_lost_by(last) and @eggs.any(egg => egg.gone >= first)
 }
 
-// What a first clutch needs, to be replaced on certain days. It's wholly lost, its last loss is
-// from `first` to `last`, and it fits one of the sightings.
-pub data Loss { first: Day, last: Day, sightings: List<Visit> } where last < forever
+// What a replacement on certain days demands of the first clutch. That has to be wholly lost, with
+// its last loss from `first` to `last`, and to fit one of the sightings.
+pub data Demand { first: Day, last: Day, sightings: List<Visit> } where last < forever
 
-pub fn Clutch.meets(self, loss: Loss) -> Bool {
-  @is_lost_between(loss.first, loss.last) and loss.sightings.any(visit => @fits(visit))
+pub fn Clutch.meets(self, demand: Demand) -> Bool {
+  @is_lost_between(demand.first, demand.last) and demand.sightings.any(visit => @fits(visit))
 }
 
 // Histories

@@ -9,13 +9,7 @@ import ./ranges { Ranges }
 
 // An entry that notes less than its nest held at the visit before. `eggs` and `chicks` are what the
 // history has on the day of that visit, including any that have left since.
-pub data Shortfall {
-  nest: NestNumber,
-  entry: Visit,
-  before: time.DayNumber,
-  eggs: Int,
-  chicks: Int,
-}
+pub data Loss { nest: NestNumber, entry: Visit, before: time.DayNumber, eggs: Int, chicks: Int }
 
 // The entry is neither suspect nor a blank view.
 spec fn is_telling(entry: Visit, history: History) -> Bool {
@@ -51,7 +45,7 @@ spec fn has_loss(finding: Finding, day: Int) -> Bool {
 }
 
 // It names the lowest line that shows the loss, and what the nest held at the visit before.
-spec fn Shortfall.is_right_about(self, finding: Finding, day: Int) -> Bool {
+spec fn Loss.is_right_about(self, finding: Finding, day: Int) -> Bool {
   @nest == finding.nest.number
     and is_visit_before(@before, day, finding)
     and @eggs == finding.history.eggs_on(@before)
@@ -65,13 +59,13 @@ spec fn Shortfall.is_right_about(self, finding: Finding, day: Int) -> Bool {
 
 // Nobody is sent back for nothing. The entry is a clear view that isn't suspect, and an egg or a
 // chick went missing since the visit before, which hatching or leaving doesn't explain.
-spec fn Shortfall.is_real(self, history: History) -> Bool {
+spec fn Loss.is_real(self, history: History) -> Bool {
   @entry.view == :clear and history.fits(@entry) and any egg in history.eggs() {
     egg.is_lost() and is_in_nest(egg, @before) and egg.gone <= @entry.day
   }
 }
 
-pub fn on(day: time.DayNumber, findings: [Finding]) -> List<Shortfall> {
+pub fn on(day: time.DayNumber, findings: [Finding]) -> List<Loss> {
   claim every loss in result {
     findings.any(finding => loss.is_right_about(finding, day) and loss.is_real(finding.history))
   }
@@ -84,7 +78,7 @@ pub fn on(day: time.DayNumber, findings: [Finding]) -> List<Shortfall> {
     result.strictly_sorted((one, next) => one.nest < next.nest)
   }
 
-  findings.filter_map(finding => shortfall(finding, day))
+  findings.filter_map(finding => nest_loss(finding, day))
 }
 
 // Whatever blank views a nest has besides its other entries, a history's losses are listed alike.
@@ -93,7 +87,7 @@ pub proof fn blank_views_change_no_loss(one: Finding, other: Finding, day: time.
   require every visit in one.nest.visits { visit.is_blank() or other.nest.visits.has(visit) }
   require every visit in other.nest.visits { visit.is_blank() or one.nest.visits.has(visit) }
 
-  claim shortfall(one, day) == shortfall(other, day)
+  claim nest_loss(one, day) == nest_loss(other, day)
 
   prove every before: Int {
     is_visit_before(before, day, one) == is_visit_before(before, day, other)
@@ -116,7 +110,7 @@ pub proof fn a_replaced_clutch_is_listed(finding: Finding, ranges: Ranges) {
   }
 }
 
-fn shortfall(finding: Finding, day: time.DayNumber) -> Shortfall? {
+fn nest_loss(finding: Finding, day: time.DayNumber) -> Loss? {
   claim if result is some(loss) { loss.is_right_about(finding, day) }
   claim if result is some(loss) { loss.is_real(finding.history) }
   claim if result is none { not has_loss(finding, day) }
@@ -135,5 +129,5 @@ fn shortfall(finding: Finding, day: time.DayNumber) -> Shortfall? {
   short = trusted.filter(visit => visit.eggs + visit.chicks < expected)
   entry = try short.min_by(visit => visit.line)
   proof a_shortfall_means_a_loss(history, before, day)
-  Shortfall { nest: finding.nest.number, entry, before, eggs, chicks }
+  Loss { nest: finding.nest.number, entry, before, eggs, chicks }
 }

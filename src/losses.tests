@@ -3,12 +3,12 @@ import ./model
 import ./notes { Nest }
 import ./samples { clear, obscured, relaying }
 
-fn loss_on(day: u16, visits: [Visit]) -> Shortfall? {
-  shortfall(findings.examine(Nest { number: 1, visits }, relaying), day)
+fn loss_on(day: u16, visits: [Visit]) -> Loss? {
+  nest_loss(findings.examine(Nest { number: 1, visits }, relaying), day)
 }
 
-fn down_from(eggs: Int, chicks: Int, before: u16, entry: Visit) -> Shortfall {
-  Shortfall { nest: 1, entry, before, eggs, chicks }
+fn down_from(eggs: Int, chicks: Int, before: u16, entry: Visit) -> Loss {
+  Loss { nest: 1, entry, before, eggs, chicks }
 }
 
 test "a loss is listed only on the day that it's first seen" {
@@ -90,7 +90,7 @@ test "a loss that relaying dates before a blank view is listed at the next clear
   expect loss_on(12, visits + [clear(18, 2, 0)]) == down_from(2, 0, 3, clear(12, 0, 0))
 }
 
-fn listed_on_any_day(finding: Finding) -> List<Shortfall> {
+fn listed_on_any_day(finding: Finding) -> List<Loss> {
   List.filled_by(8, day => on(u8(day), [finding])).flat_map(losses => losses)
 }
 

@@ -8,7 +8,7 @@ part proofs/relaying
 import time
 import ./clutch_search { Cost }
 import ./history {
-  Clutch, History, Loss, each_clutch_answers_for_its_side, laid_in_order, one_clutch_at_a_time,
+  Clutch, History, Demand, each_clutch_answers_for_its_side, laid_in_order, one_clutch_at_a_time,
 }
 import ./notes { Visit }
 import ./ranges { Ranges, DateRange, Span }
@@ -172,12 +172,12 @@ fn Question.best_on_each_side(self, cut: time.DayNumber, days: DateRange, limit:
 
   replacement = try clutch_search.best_below(after, Ranges { ..@ranges, first_egg: days }, limit)
   left = limit - replacement.corrections(after)
-  first = try clutch_search.best_below(before, @ranges, left, @loss_before(cut, days))
+  first = try clutch_search.best_below(before, @ranges, left, @first_clutch_demand(cut, days))
   History { first, replacement }
 }
 
-fn Question.loss_before(self, cut: time.DayNumber, days: DateRange) -> Loss {
-  Loss {
+fn Question.first_clutch_demand(self, cut: time.DayNumber, days: DateRange) -> Demand {
+  Demand {
     first: days.first - @relaying.most,
     last: min(cut, days.last - @relaying.least),
     sightings: @evidence.filter(visit => visit.notes_egg_or_chick() and visit.day < cut),

@@ -3,7 +3,7 @@ import time
 import ./colony { Review }
 import ./findings { Finding }
 import ./history { Egg }
-import ./losses { Shortfall }
+import ./losses { Loss }
 import ./notes { Visit }
 import ./swaps { Swap }
 
@@ -63,7 +63,7 @@ fn losses_section(review: Review, day: time.DayNumber) -> Text {
   section(title, [if had_visits { "None." } else { "No visits." }])
 }
 
-fn loss_lines(loss: Shortfall) -> List<Text> {
+fn loss_lines(loss: Loss) -> List<Text> {
   held = contents(loss.eggs, loss.chicks)
   [
     "Nest {loss.nest}, line {loss.entry.line}",

@@ -7,7 +7,7 @@ spec fn Question.suits_each_side(
   cut: time.DayNumber,
   days: DateRange,
 ) -> Bool {
-  clutch_search.qualifies(history.first, @ranges, @loss_before(cut, days))
+  clutch_search.qualifies(history.first, @ranges, @first_clutch_demand(cut, days))
     and history.replacement.is_possible(Ranges { ..@ranges, first_egg: days })
 }
 
@@ -110,7 +110,8 @@ proof fn sides_that_agree_are_possible(
   sides_are_apart(history, question, view.day, days)
   prove history.keeps_to(question.ranges)
   prove if history.has_replacement() { history.is_seen_empty(view) }
-  if question.loss_before(view.day, days).sightings.first_where(visit => history.first.fits(visit))
+  if question.first_clutch_demand(view.day, days).sightings
+        .first_where(visit => history.first.fits(visit))
       is some(visit) {
     each_clutch_answers_for_its_side(history, question.ranges, view.day, visit)
     prove question.evidence.has(visit)
