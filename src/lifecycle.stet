@@ -2,17 +2,27 @@
 //
 // A history is a path through the states. They have ages in place of dates, so the same few
 // thousand serve for every day, and finding the cheapest path takes as long however many entries
-// are wrong. It gives only the cost of the best history, and isn't proved to.
+// are wrong. It gives only the score of the best history, and isn't proved to.
 import ./history { agrees, dawn, forever }
 import ./notes { Visit }
 import ./ranges { Ranges }
+import ./score { Score }
 
-// A path's cost is one number, in which these are the units. A nest has at most two clutches of 255
-// eggs, so even two nests' lesser costs never add up to a greater one.
-pub const per_setback = 1
-pub const per_replacement = 1 << 10
-pub const per_correction = 1 << 12
+// A path's cost is its score packed into one number, which is quicker to add and compare. These are
+// the units. A nest has at most two clutches of 255 eggs, so lesser costs never add up to a greater
+// one.
+const per_setback = 1
+const per_replacement = 1 << 10
+const per_correction = 1 << 12
 const unreachable = 1 << 60
+
+fn unpacked(cost: Int) -> Score {
+  Score {
+    contradictions: cost / per_correction,
+    replacements: cost % per_correction / per_replacement,
+    setbacks: cost % per_replacement / per_setback,
+  }
+}
 
 // States
 
@@ -195,7 +205,7 @@ fn Numbering.number(edit self, item: T) -> u32 {
 
 // A cost for each state. Going forward, it's that of the cheapest path that gets there. Going
 // backward, it's that of the cheapest one from there to the end of the notes.
-pub data Costs { by_state: List<Int> }
+pub type Costs { by_state: List<Int> }
 
 pub fn Lifecycle.at_dawn(self) -> Costs {
   var by_state = List.filled(@nodes.size, unreachable)
@@ -205,11 +215,11 @@ pub fn Lifecycle.at_dawn(self) -> Costs {
 
 pub fn Lifecycle.at_end(self) -> Costs { Costs { by_state: List.filled(@nodes.size, 0) } }
 
-// Joins the paths up to some moment with those that go on from it.
-pub fn Costs.cheapest_with(self, rest: Costs) -> Int {
+// Joins the paths up to some moment with those that go on from it, and scores the cheapest.
+pub fn Costs.cheapest_with(self, rest: Costs) -> Score {
   var least = unreachable
   for state, cost in @by_state { least = min(least, cost + rest.by_state[state]) }
-  least
+  unpacked(least)
 }
 
 pub fn Costs.or_cheaper(self, other: Costs) -> Costs {

@@ -21,8 +21,8 @@ fn cheapest(visits: [Visit], ranges: Ranges, cut: Int) -> (Int, Int, Int) {
     rest = lifecycle.before_days(rest, days[at - 1], day)
   }
 
-  cost = so_far.cheapest_with(rest)
-  (cost / per_correction, cost % per_correction / per_replacement, cost % per_replacement)
+  best = so_far.cheapest_with(rest)
+  (best.contradictions, best.replacements, best.setbacks)
 }
 
 test "the cheapest path costs what the model's best history does, wherever it's cut" {

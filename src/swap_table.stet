@@ -5,9 +5,14 @@
 // start's ends in one pass.
 part of swaps
 
-// Starts and ends are positions among the candidate days. A start's row has the cost of each end
+// Starts and ends are positions among the candidate days. A start's row has the score of each end
 // from that one on, and is only worked out if it's needed.
-type Table { lifecycle: Lifecycle, sides: List<Side>, rows: Map<Int, List<Int>> = Map() }
+type Table {
+  lifecycle: Lifecycle,
+  sides: List<Side>,
+  floors: List<Score>,
+  rows: Map<Int, List<Score>> = Map(),
+}
 
 fn Table.of(pair: Pair, shape: Shape, candidates: [Int], take lifecycle: Lifecycle) -> Table {
   nests = [
@@ -15,34 +20,26 @@ fn Table.of(pair: Pair, shape: Shape, candidates: [Int], take lifecycle: Lifecyc
     steps_of(pair.second, pair.first, shape, candidates),
   ]
   sides = parallel.map(nests, steps => Side.of(steps, lifecycle))
-  Table { lifecycle, sides }
+  floors = combined(sides.map(side => side.starts.map(start => start.floor)))
+  Table { lifecycle, sides, floors }
+}
+
+// Adds each of one nest's scores to the other's.
+fn combined(by_nest: [List<Score>]) -> List<Score> {
+  List.filled_by(by_nest[0].size, at => by_nest[0][at].plus(by_nest[1][at]))
 }
 
 // No choice with one of these starts scores better. Each nest may pick its own end.
 fn Table.floor(self, starts: Stretch) -> Score {
-  var least = Int.max_value()
-  for start in starts.first..=starts.last {
-    least = min(least, @sides.sum(side => side.starts[start].floor))
-  }
-
-  score_of(least)
+  @floors[starts.first..=starts.last].min() else panic("a stretch is never empty")
 }
 
 fn Table.score(edit self, start: Int, end: Int) -> Score {
   row = @rows.get_or_insert_by(start, () => {
-    rows = parallel.map(@sides, side => side.row(start, @lifecycle))
-    List.filled_by(rows[0].size, at => rows[0][at] + rows[1][at])
+    combined(parallel.map(@sides, side => side.row(start, @lifecycle)))
   })
 
-  score_of(row[end - start])
-}
-
-fn score_of(cost: Int) -> Score {
-  Score {
-    contradictions: cost / per_correction,
-    replacements: cost % per_correction / per_replacement,
-    setbacks: cost % per_replacement,
-  }
+  row[end - start]
 }
 
 // A day on which a nest was visited, and the entries that it answers for then. They're its `own`
@@ -65,9 +62,9 @@ fn steps_of(visits: [Visit], neighbors: [Visit], shape: Shape, candidates: [Int]
   })
 }
 
-// The costs of getting to a step with nothing swapped, and the least of any choice that starts
+// The costs of getting to a step with nothing swapped, and the best score of any choice that starts
 // there.
-data Start { step: Size, so_far: Costs, floor: Int }
+data Start { step: Size, so_far: Costs, floor: Score }
 
 // One nest's part of the table. `ends` has the costs from each candidate on, if a choice ends
 // there.
@@ -107,8 +104,8 @@ fn Side.of(steps: [Step], lifecycle: Lifecycle) -> Side {
   Side { steps, starts, ends }
 }
 
-fn Side.row(self, start: Int, lifecycle: Lifecycle) -> List<Int> {
-  var row = List<Int>(), so_far = copy @starts[start].so_far
+fn Side.row(self, start: Int, lifecycle: Lifecycle) -> List<Score> {
+  var row = List<Score>(), so_far = copy @starts[start].so_far
   for at, step in @steps[@starts[start].step..] {
     if at > 0 { so_far = lifecycle.after_days(so_far, step.since, step.day) }
     if step.swapped is not none { row.push(so_far.cheapest_with(@ends[start + row.size])) }

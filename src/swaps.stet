@@ -3,9 +3,10 @@ part swap_table
 
 import parallel
 import ./history { History, dawn }
-import ./lifecycle { Costs, Lifecycle, per_correction, per_replacement }
+import ./lifecycle { Costs, Lifecycle }
 import ./notes { Nest, NestNumber, Visit }
 import ./ranges { Ranges }
+import ./score { Score }
 import ./search
 
 // `before` and `after` are the two nests' combined contradictions, as noted and once swapped back.
@@ -96,13 +97,6 @@ fn Pair.contradictions(self) -> Size {
 
   first.corrections(@first) + second.corrections(@second)
 }
-
-// Of two swaps that leave as many contradictions, the likelier one needs fewer replacements, and
-// then fewer setbacks. That has to be the order that histories are chosen in, or `improve` has no
-// floor.
-data Score { contradictions: Size, replacements: Size, setbacks: Size }
-
-Score is Ordered
 
 // Returns none unless there are fewer than `limit` contradictions. The `unsure` entries aren't
 // counted, but may bear out a replacement in either nest.
