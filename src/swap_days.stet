@@ -2,28 +2,23 @@
 // counts the contradictions itself.
 part of swaps
 
-// Some days to swap, and the score with them swapped.
-data Choice { days: List<Int>, score: Score }
-
 // A marker can be misread once, or on every visit for a while. So this swaps whichever run of
 // visits helps most, for as long as one helps, and then looks for a simpler way to do as well.
 fn Pair.propose_days(self, before: Size) -> List<Int> {
   claim are_shared(result, @first, @second)
 
   candidates = @swappable_days()
-  if candidates.is_empty() { return [] }
+  if before == 0 or candidates.is_empty() { return [] }
 
-  var days = List<Int>(), score = Score { contradictions: before, replacements: 0, setbacks: 0 }
-  while score.contradictions > 0 {
-    // With nothing else to better, this only gives way to a run with fewer contradictions.
-    to_beat = Choice { days: [], score: Score { ..score, replacements: 0, setbacks: 0 } }
-    run = @swapped(days).best_choice(:run, candidates, to_beat)
-    if run.days.is_empty() { break }
-    days = candidates.filter(day => days.has(day) != run.days.has(day))
-    score = run.score
+  var found = @best_choice(:run, candidates, :no_swap(before)) else return []
+  while found.score.contradictions > 0 {
+    to_beat = Target.no_swap(found.score.contradictions)
+    run = @swapped(found.days).best_choice(:run, candidates, to_beat) else break
+    days = candidates.filter(day => found.days.has(day) != run.days.has(day))
+    found = Choice { days, score: run.score }
   }
 
-  simplest = @simplified(Choice { days, score }, candidates)
+  simplest = @simplified(found, candidates)
   candidates.filter(day => simplest.days.has(day))
 }
 
@@ -55,16 +50,15 @@ fn Pair.simplified(self, found: Choice, candidates: [Int]) -> Choice {
   others = candidates.filter(day => not needed.days.has(day))
   if @swapped(others).score_below(needed.score.contradictions + 1) is some(score) {
     mirror = @without_needless_days(Choice { days: others, score })
-    if mirror.beats(needed) { return @simplified(mirror, candidates) }
+    if needed.is_beaten_by(mirror.score, mirror.days.size) {
+      return @simplified(mirror, candidates)
+    }
   }
 
   // This search is slower than the one for runs, so it's kept for the few swaps that it may
   // shorten.
-  if needed.days.size > 2 { @best_choice(:two_days, candidates, needed) } else { needed }
-}
-
-fn Choice.beats(self, other: Choice) -> Bool {
-  (@score, @days.size) < (other.score, other.days.size)
+  if needed.days.size <= 2 { return needed }
+  @best_choice(:two_days, candidates, :choice(needed)) else needed
 }
 
 // A run may pass over days that make no difference, and nobody should be sent to check those.

@@ -2,6 +2,9 @@
 // start and end.
 part of swaps
 
+// Some days to swap, and the score with them swapped.
+data Choice { days: List<Int>, score: Score }
+
 // What's swapped, given a start and an end, which may be the same day.
 type Shape =
   | run       // Those two, and all the candidates between them.
@@ -18,9 +21,13 @@ fn Stretch.halves(self) -> [Stretch; 2] {
 fn Stretch.has(self, at: Int) -> Bool { @first <= at <= @last }
 fn Stretch.is_just(self, at: Int) -> Bool { @first == at == @last }
 
-// Of the choices that start in `starts` and end in `ends`, returns the days that all of them have,
-// and the days that only some have.
-fn Shape.days(self, candidates: [Int], starts: Stretch, ends: Stretch) -> (List<Int>, List<Int>) {
+// The choices that start in `starts` and end in `ends`, with the days that all of them have, and
+// the days that only some have.
+data Batch { starts: Stretch, ends: Stretch, in_all: List<Int>, in_some: List<Int> }
+
+fn Batch.is_one_choice(self) -> Bool { @in_some.is_empty() }
+
+fn Shape.batch(self, candidates: [Int], starts: Stretch, ends: Stretch) -> Batch {
   var in_all = List<Int>(), in_some = List<Int>()
   for at in starts.first..=ends.last {
     (is_in_all, is_in_any) = match self {
@@ -31,74 +38,102 @@ fn Shape.days(self, candidates: [Int], starts: Stretch, ends: Stretch) -> (List<
     if is_in_all { in_all.push(candidates[at]) } else if is_in_any { in_some.push(candidates[at]) }
   }
 
-  (in_all, in_some)
+  Batch { starts, ends, in_all, in_some }
 }
 
-// Returns the best choice of this shape, or `to_beat` if none beats that.
-fn Pair.best_choice(self, shape: Shape, candidates: [Int], to_beat: Choice) -> Choice {
-  var best = to_beat
-  var table = Lifecycle.of(
-    @ranges,
-    moves_worth_a_table(to_beat.score.contradictions, candidates.size),
-  ).map(lifecycle => Table.of(self, shape, candidates, lifecycle))
-  everywhere = Stretch { first: 0, last: candidates.size - 1 }
-  @improve(edit best, edit table, shape, candidates, everywhere, everywhere)
-  best
+// Searching
+
+// What a choice has to beat.
+type Target =
+  | no_swap(contradictions: Size)  // This only gives way to fewer contradictions.
+  | choice(Choice)                 // This gives way to a better score, or as good in fewer days.
+
+fn Target.contradictions(self) -> Size {
+  match self {
+    :no_swap(contradictions) => contradictions
+    :choice(choice) => choice.score.contradictions
+  }
 }
 
-// The same choice is found with a table or without, so this only decides which is quicker. A
-// table's time goes with the lifecycle's moves, and the search's roughly with this cube. The
-// example's ranges have 15,000 moves, or 250,000 with a third egg. Far more would take too much
-// memory.
-fn moves_worth_a_table(contradictions: Size, candidates: Size) -> Int {
-  min(contradictions * candidates, 1400).pow(3) / 8000
+// Whatever beats it has fewer contradictions than this.
+fn Target.limit(self) -> Size { @contradictions() + Int(self is :choice(_)) }
+
+fn Target.is_beaten_by(self, score: Score, day_count: Size) -> Bool {
+  match self {
+    :no_swap(contradictions) => score.contradictions < contradictions
+    :choice(choice) => choice.is_beaten_by(score, day_count)
+  }
 }
 
-// Replaces `best` with any choice that starts in `starts` and ends in `ends`, and either scores
-// better, or as well in fewer days.
-fn Pair.improve(
-  self,
-  edit best: Choice,
-  edit table: Table?,
-  shape: Shape,
-  candidates: [Int],
-  starts: Stretch,
-  ends: Stretch,
-) {
+fn Choice.is_beaten_by(self, score: Score, day_count: Size) -> Bool {
+  (score, day_count) < (@score, @days.size)
+}
+
+// Returns the best choice of this shape, or none if none beats the target.
+fn Pair.best_choice(self, shape: Shape, candidates: [Int], to_beat: Target) -> Choice? {
+  choices = Search { shape, candidates, to_beat }
+  max_moves = moves_worth_a_table(to_beat.contradictions(), candidates.size)
+  if Lifecycle.of(@ranges, max_moves) is some(lifecycle) {
+    choices.run(Table.of(self, shape, candidates, lifecycle))
+  } else {
+    choices.run(Recount { pair: self })
+  }
+}
+
+// `best` is the best choice that this search has found, and is then the one to beat.
+data Search { shape: Shape, candidates: [Int], to_beat: Target, best: Choice? = none }
+
+fn Search.run<S: Scorer>(take self, take scorer: S) -> Choice? {
+  everywhere = Stretch { first: 0, last: @candidates.size - 1 }
+  @try_batch(edit scorer, everywhere, everywhere)
+  @best
+}
+
+fn Search.try_batch<S: Scorer>(edit self, edit scorer: S, starts: Stretch, ends: Stretch) {
   if starts.first > ends.last { return }
 
-  (in_all, in_some) = shape.days(candidates, starts, ends)
-  floor = if edit table is some(scores) {
-    if in_some.is_empty() { scores.score(starts.first, ends.last) } else { scores.floor(starts) }
-  } else {
-    limit = best.score.contradictions + Int(not best.days.is_empty())
-    @floor_below(limit, in_all, in_some) else return
-  }
+  batch = @shape.batch(@candidates, starts, ends)
+  floor = scorer.floor(batch, @to_beat.limit()) else return
+  fewest_days = max(batch.in_all.size, 1)
+  if not @to_beat.is_beaten_by(floor, fewest_days) { return }
 
-  if (floor, max(in_all.size, 1)) >= (best.score, best.days.size) { return }
-
-  if in_some.is_empty() {
-    best = Choice { days: in_all, score: floor }
+  if batch.is_one_choice() {
+    choice = Choice { days: batch.in_all, score: floor }
+    @to_beat = :choice(choice)
+    @best = choice
   } else if starts.last - starts.first >= ends.last - ends.first {
-    for half in starts.halves() {
-      @improve(edit best, edit table, shape, candidates, half, ends)
-    }
+    for half in starts.halves() { @try_batch(edit scorer, half, ends) }
   } else {
-    for half in ends.halves() {
-      @improve(edit best, edit table, shape, candidates, starts, half)
-    }
+    for half in ends.halves() { @try_batch(edit scorer, starts, half) }
   }
 }
 
-// Leaving out entries can't worsen a score, so long as they may still bear out a replacement. So
-// without the days that only some choices have, one score is a floor for them all.
-fn Pair.floor_below(self, limit: Size, in_all: [Int], in_some: [Int]) -> Score? {
-  certain = Pair {
-    first: outside(@first, in_some),
-    second: outside(@second, in_some),
-    ranges: @ranges,
-  }
+// Scoring
 
-  unsure = if @ranges.relaying is none { [] } else { on(@first, in_some) + on(@second, in_some) }
-  certain.swapped(in_all).score_below(limit, unsure)
+// The search finds the same choice with either scorer, a Recount or a Table.
+trait Scorer {
+  // No choice in the batch scores better than this, and a batch of one scores just this. It may be
+  // none if every choice leaves `limit` contradictions or more.
+  floor(edit self, batch: Batch, limit: Size) -> Score?
+}
+
+// Finds the two nests' best histories afresh for each batch.
+data Recount { pair: Pair }
+
+Recount is Scorer {
+  // Leaving out entries can't worsen a score, so long as they may still bear out a replacement. So
+  // without the days that only some choices have, one score is a floor for them all.
+  fn floor(edit self, batch: Batch, limit: Size) -> Score? {
+    Pair { first, second, ranges } = @pair
+    days = batch.in_some
+    certain = Pair { first: outside(first, days), second: outside(second, days), ranges }
+    unsure = if ranges.relaying is none { [] } else { on(first, days) + on(second, days) }
+    certain.swapped(batch.in_all).score_below(limit, unsure)
+  }
+}
+
+// This only decides which scorer is quicker. A table's time goes with the lifecycle's moves, and
+// recounting's roughly with the cube of the contradictions times the candidates.
+fn moves_worth_a_table(contradictions: Size, candidates: Size) -> Int {
+  min(contradictions * candidates, 1400).pow(3) / 8000
 }

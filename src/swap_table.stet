@@ -29,8 +29,15 @@ fn combined(by_nest: [List<Score>]) -> List<Score> {
   List.filled_by(by_nest[0].size, at => by_nest[0][at].plus(by_nest[1][at]))
 }
 
+Table is Scorer {
+  fn floor(edit self, batch: Batch, _limit: Size) -> Score? {
+    if not batch.is_one_choice() { return @floor_of_starts(batch.starts) }
+    @score(batch.starts.first, batch.ends.last)
+  }
+}
+
 // No choice with one of these starts scores better. Each nest may pick its own end.
-fn Table.floor(self, starts: Stretch) -> Score {
+fn Table.floor_of_starts(self, starts: Stretch) -> Score {
   @floors[starts.first..=starts.last].min() else panic("a stretch is never empty")
 }
 

@@ -227,7 +227,7 @@ test "a table scores every choice as the search does, and none is below its star
 
         score = table.score(start, end)
         expect score == pair.swapped(days).score_below(100)
-        expect table.floor(Stretch { first: start, last: start }) <= score
+        expect table.floor_of_starts(Stretch { first: start, last: start }) <= score
       }
     }
   }
@@ -240,14 +240,10 @@ test "the same choice is found with a table as without, even of several that tie
   for seed in 0..1000 {
     (pair, candidates) = random_pair(u64(seed))
     if candidates.is_empty() { continue }
-    score = Score { contradictions: pair.contradictions(), replacements: 0, setbacks: 0 }
-    everywhere = Stretch { first: 0, last: candidates.size - 1 }
-    var searched = Choice { days: [], score }, no_table: Table? = none
-    pair.improve(edit searched, edit no_table, shape, candidates, everywhere, everywhere)
-    var tabled = Choice { days: [], score }, table: Table? = table_of(pair, shape, candidates)
-    pair.improve(edit tabled, edit table, shape, candidates, everywhere, everywhere)
-    expect tabled == searched
-    found += Int(not searched.days.is_empty())
+    choices = Search { shape, candidates, to_beat: :no_swap(pair.contradictions()) }
+    recounted = choices.run(Recount { pair })
+    expect choices.run(table_of(pair, shape, candidates)) == recounted
+    found += Int(recounted is not none)
   }
 
   expect found > 200
