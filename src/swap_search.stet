@@ -132,8 +132,19 @@ Recount is Scorer {
   }
 }
 
-// This only decides which scorer is quicker. A table's time goes with the lifecycle's moves, and
-// recounting's roughly with the cube of the contradictions times the candidates.
+// Choosing a scorer only changes the speed. A table's time goes with the lifecycle's moves, and a
+// recount's roughly with the cube of the search's size, which is its contradictions times its
+// candidates. The example's ranges have 15,000 moves, 250,000 with a third egg and 4 million with a
+// fourth.
+
+// This is fitted to timings. With the example's ranges, the two scorers take about as long at a
+// size of 500, and 500 cubed is about 8000 times those 15,000 moves.
+const cubed_size_per_move = 8000
+
+// This caps a table at 343,000 moves, which leaves room for a third egg. Far more would take too
+// much memory.
+const largest_size_weighed = 1400
+
 fn moves_worth_a_table(contradictions: Size, candidates: Size) -> Int {
-  min(contradictions * candidates, 1400).pow(3) / 8000
+  min(contradictions * candidates, largest_size_weighed).pow(3) / cubed_size_per_move
 }
