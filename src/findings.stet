@@ -66,14 +66,9 @@ pub spec fn could_be_true(nest: Nest, ranges: Ranges) -> Bool {
 
 pub fn examine(nest: Nest, ranges: Ranges) -> Finding {
   claim result.is_right_about(nest, ranges)
-  claim result.suspects.is_empty() == could_be_true(nest, ranges)
 
-  // Notes that could all be true are never called suspect.
-  claim every truth: History {
-    if truth.is_possible(ranges, nest.visits) and nest.visits.all(visit => truth.fits(visit)) {
-      result.suspects.is_empty()
-    }
-  }
+  // Notes that could all be true are never called suspect, and any others have a suspect.
+  claim result.suspects.is_empty() == could_be_true(nest, ranges)
 
   history = search.best_history(nest.visits, ranges)
   misfits = nest.visits.filter(visit => not history.fits(visit))

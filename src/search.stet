@@ -62,6 +62,9 @@ pub spec fn has_witnesses(history: History, visits: [Visit]) -> Bool {
 
 pub fn best_history(visits: [Visit], ranges: Ranges) -> History {
   claim is_best(result, visits, ranges, visits)
+
+  // No possible history needs fewer corrections. The claim above only says so while `Cost`, which
+  // it shares with the search, puts corrections first. This one would catch a change to that order.
   claim every rival: History {
     if rival.is_possible(ranges, visits) { result.corrections(visits) <= rival.corrections(visits) }
   }
