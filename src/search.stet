@@ -125,12 +125,7 @@ fn best_of_one_clutch(visits: [Visit], ranges: Ranges) -> History {
     }
   }
 
-  prove every single: History {
-    if not single.has_replacement() {
-      cost_of(single, visits) == clutch_search.cost_of(single.first, visits)
-    }
-  }
-
+  proof one_clutch_costs_the_same(visits)
   History { first: clutch_search.best_clutch(visits, ranges) }
 }
 
@@ -155,12 +150,7 @@ pub fn best_below(counted: [Visit], ranges: Ranges, limit: Size, evidence: [Visi
     }
   }
 
-  prove every single: History {
-    if not single.has_replacement() {
-      cost_of(single, counted) == clutch_search.cost_of(single.first, counted)
-    }
-  }
-
+  proof one_clutch_costs_the_same(counted)
   single = clutch_search.best_below(counted, ranges, limit).map(first => History { first })
   to_beat = single.map(history => history.corrections(counted)) else limit
   relaying.best_below(counted, ranges, to_beat, evidence) else single

@@ -1,5 +1,14 @@
-// Why the best history's losses are real.
+// Why the best clutch is the best history of one clutch, and why the best history's losses are
+// real.
 part of search
+
+proof fn one_clutch_costs_the_same(visits: [Visit]) {
+  claim every single: History {
+    if not single.has_replacement() {
+      cost_of(single, visits) == clutch_search.cost_of(single.first, visits)
+    }
+  }
+}
 
 // If no clear view showed the loss, then putting it off by a day would make a better history.
 proof fn losses_wait_for_a_clear_view(history: History, at: Int, visits: [Visit], ranges: Ranges) {
