@@ -1,11 +1,10 @@
 // Finds a nest's most plausible clutch, by branch and bound over families of clutches.
 part proofs/clutch_search
 
-import ./family {
-  Family, counts_side_by_side, doubt_can_be_split, may_fit_members, members_cost_no_less,
-}
-import ./history { Clutch, Egg, Demand }
+import ./family { Family, doubt_can_be_split, may_fit_members, members_cost_no_less }
+import ./history { Clutch, Demand, Egg }
 import ./notes { Visit }
+import ./proofs/lists { counts_side_by_side }
 import ./ranges { Ranges }
 import ./stages
 

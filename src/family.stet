@@ -2,8 +2,9 @@
 // may fall on any day of a window. The search rules out whole families without listing them.
 part proofs/family
 
-import ./history { Clutch, Day, Egg, Fate, Demand, dawn, forever }
+import ./history { Clutch, Day, Demand, Egg, Fate, dawn, forever }
 import ./notes { Visit }
+import ./proofs/lists { counts_side_by_side }
 import ./ranges { Ranges }
 
 // Both ends are included.

@@ -2,7 +2,7 @@
 // program's code.
 import random
 import ./notes { View, Visit }
-import ./ranges { Ranges, DateRange, Span }
+import ./ranges { DateRange, Ranges, Span }
 
 const last_visit = 7
 

@@ -8,10 +8,10 @@ part proofs/relaying
 import time
 import ./clutch_search { Cost }
 import ./history {
-  Clutch, History, Demand, each_clutch_answers_for_its_side, laid_in_order, one_clutch_at_a_time,
+  Clutch, Demand, History, each_clutch_answers_for_its_side, laid_in_order, one_clutch_at_a_time,
 }
 import ./notes { Visit }
-import ./ranges { Ranges, DateRange, Span }
+import ./ranges { DateRange, Ranges, Span }
 import ./search { cost_of }
 
 // Returns the best history if it needs fewer than `limit` corrections, which none of one clutch

@@ -5,9 +5,10 @@
 // best path through the stages does.
 part proofs/stages
 
-import ./family { Family, counts_side_by_side, may_fit_members }
+import ./family { Family, may_fit_members }
 import ./history { Clutch, agrees, dawn }
 import ./notes { Visit }
+import ./proofs/lists { counts_side_by_side }
 import ./ranges { Ranges }
 
 // How many of a clutch's eggs have reached each event of their lives.

@@ -5,7 +5,7 @@ import server/scenarios { CommandResult, write_file }
 import ../main { check, repeat_warning, unvisited_warning, with_tool }
 import ../model
 import ../notes { Nest, Visit }
-import ../ranges { Ranges, DateRange }
+import ../ranges { DateRange, Ranges }
 import ../reader
 
 // Drawing and running a colony

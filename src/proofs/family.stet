@@ -62,19 +62,23 @@ pub proof fn doubt_can_be_split(family: Family, latest: Clutch, visit: Visit, ra
 
   day = visit.day
   if family.eggs.all(egg => egg.split(day) is none) {
-    // The first of the four counts that `may_fit` compares.
+    // The family may have no more eggs than the latest clutch has.
     counts_side_by_side(
       family.eggs,
       latest.eggs,
       egg => egg.may_be_egg_on(day),
       egg => egg.is_egg_on(day),
     )
+
+    // Nor more chicks.
     counts_side_by_side(
       family.eggs,
       latest.eggs,
       egg => egg.may_be_chick_on(day),
       egg => egg.is_chick_on(day),
     )
+
+    // It must have at least the eggs that the latest clutch has.
     counts_side_by_side(
       latest.eggs,
       family.eggs,
@@ -82,7 +86,7 @@ pub proof fn doubt_can_be_split(family: Family, latest: Clutch, visit: Visit, ra
       egg => egg.must_be_egg_on(day),
     )
 
-    // The last of the four counts that `may_fit` compares.
+    // And at least the chicks.
     counts_side_by_side(
       latest.eggs,
       family.eggs,
@@ -90,19 +94,4 @@ pub proof fn doubt_can_be_split(family: Family, latest: Clutch, visit: Visit, ra
       egg => egg.must_be_chick_on(day),
     )
   }
-}
-
-pub proof fn counts_side_by_side<A: Exact, B: Exact>(
-  xs: [A],
-  ys: [B],
-  f: fn(A) -> Bool,
-  g: fn(B) -> Bool,
-) {
-  require xs.size <= ys.size and every i in 0..xs.size {
-    if f(xs[i]) { g(ys[i]) }
-  }
-
-  claim xs.count(f) <= ys.count(g)
-
-  if xs.size > 0 { counts_side_by_side(xs[1..], ys[1..], f, g) }
 }
