@@ -5,7 +5,7 @@ proof fn what_should_remain(history: History, before: Int, day: Int) {
   claim history.eggs().count(egg => should_remain(egg, before, day))
     == history.eggs_on(before) + history.chicks_on(before) - history.left_between(before, day)
 
-  counts_in_clutch(history.first, before, day)
+  counts_in_clutch(history.first, before, day)        // This holds of the first clutch.
   counts_in_clutch(history.replacement, before, day)  // The same goes for a second clutch.
 }
 
@@ -18,7 +18,7 @@ proof fn a_shortfall_means_a_loss(history: History, before: Int, day: time.DayNu
     egg.is_lost() and is_in_nest(egg, before) and egg.gone <= day
   }
 
-  stays_unless_lost(history.first, before, day)
+  stays_unless_lost(history.first, before, day)        // This holds of the first clutch.
   stays_unless_lost(history.replacement, before, day)  // The same goes for a second clutch.
 }
 
