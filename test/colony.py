@@ -14,43 +14,36 @@ import subprocess
 import sys
 import time
 
+from season import FIRST_VISIT, LEAVING, LENGTH, RELAYING, contents, in_words, true_clutch
+
 nest_count, interval, percent_miscounted, clutch = map(int, sys.argv[1:5] or [1000, 3, 1, 2])
 percent_again = int(sys.argv[5]) if sys.argv[5:] else None
-days = range(0, 150, interval)
-first_visit = datetime.date(2026, 10, 20)
+days = range(0, LENGTH, interval)
 rng = random.Random(1)
 BLANK = (0, 0, "obscured")
 
 
-def contents(lives, day):
-    eggs = sum(laid <= day < hatched for laid, hatched, _ in lives)
-    chicks = sum(hatched <= day < gone for _, hatched, gone in lives)
-    return eggs, chicks
+def true_life(laid, due, best_luck=1):
+    luck = rng.random() * best_luck
+    if luck < 0.15:
+        lost = laid + rng.randint(1, 50)
+        return laid, lost, lost
+    return laid, due, due + (rng.randint(1, 60) if luck < 0.3 else rng.randint(*LEAVING))
 
 
-def true_clutch(laid, sizes, best_luck=1):
-    lives = []
-    for _ in range(rng.choice(sizes)):
-        hatched = laid + rng.randint(34, 37)
-        luck = rng.random() * best_luck
-        if luck < 0.15:
-            hatched = gone = laid + rng.randint(1, 50)
-        else:
-            gone = hatched + (rng.randint(1, 60) if luck < 0.3 else rng.randint(70, 90))
-        lives.append((laid, hatched, gone))
-        laid += rng.randint(2, 4)
-    return lives
+def doomed_life(laid, due):
+    return true_life(laid, due, best_luck=0.3)
 
 
 def true_nest():
     """Returns the first clutch, the replacement and the notes."""
     if not percent_again or rng.random() * 100 >= percent_again:
-        first = true_clutch(rng.randint(5, 25), [0, 1, 2, 2, 2, 2])
+        first = true_clutch(rng, rng.randint(5, 25), [0, 1, 2, 2, 2, 2], true_life)
         return first, [], notes_of(first)
 
     while True:
-        first = true_clutch(rng.randint(5, 25), [1, 2, 2], best_luck=0.3)
-        second = true_clutch(last_loss(first) + rng.randint(10, 20), [1, 2, 2])
+        first = true_clutch(rng, rng.randint(5, 25), [1, 2, 2], doomed_life)
+        second = true_clutch(rng, last_loss(first) + rng.randint(*RELAYING), [1, 2, 2], true_life)
         notes = notes_of(first + second)
         if seen_empty_at(first, second, notes) is not None:
             return first, second, notes
@@ -117,7 +110,7 @@ with open("ranges", "w") as file:
 with open("notes", "w") as file:
     file.write("nest,date,eggs,chicks,view\n")
     for at, day in enumerate(days):
-        date = first_visit + datetime.timedelta(day)
+        date = FIRST_VISIT + datetime.timedelta(day)
         for nest, notes in enumerate(noted):
             file.write("{},{},{},{},{}\n".format(nest, date, *notes[at]))
 
@@ -146,7 +139,7 @@ print(f"{found} of {len(swapped)} planted swaps, and {others} others")
 def printed_life(story):
     """Reads an egg's line of the report, and checks that it keeps to the ranges."""
     events = {
-        words: (datetime.date.fromisoformat(date) - first_visit).days
+        words: (datetime.date.fromisoformat(date) - FIRST_VISIT).days
         for words, date in re.findall(r"(\w[\w ]*) by ([\d-]+)", story)
     }
     laid = events["laid"]
@@ -184,13 +177,13 @@ for nest, history in enumerate(histories):
         assert all("lost by" in story for story in stories[:cut]), nest
         assert 10 <= second[0][0] - last_loss(first) <= 20, nest
         at = seen_empty_at(first, second, noted[nest])
-        date = first_visit + datetime.timedelta(days[at])
+        date = FIRST_VISIT + datetime.timedelta(days[at])
         assert stories[cut].endswith(f"seen empty on {date} (line {2 + at * nest_count + nest})")
         laid_again.append(nest)
 
     for at, entry in enumerate(noted[nest]):
         if not fits(entry, contents(first + second, days[at])):
-            date = first_visit + datetime.timedelta(days[at])
+            date = FIRST_VISIT + datetime.timedelta(days[at])
             misfits.append(f"Nest {nest}, {date}, line {2 + at * nest_count + nest}")
 assert re.findall(r"Nest \d+, [\d-]+, line \d+", result.stdout) == misfits
 
@@ -204,11 +197,6 @@ if percent_again:
     really = {nest for nest, (_, second, _) in enumerate(truth) if second}
     found, others = len(really & {*laid_again}), len({*laid_again} - really)
     print(f"{found} of {len(really)} replacements, and {others} others")
-
-
-def in_words(eggs, chicks):
-    counts = [(eggs, "egg"), (chicks, "chick")]
-    return " and ".join(f"{n} {noun}{'s' * (n > 1)}" for n, noun in counts if n) or "an empty nest"
 
 
 def losses_at(at):
@@ -233,14 +221,14 @@ def losses_at(at):
         if is_trusted and eggs + chicks < sum(held) - left:
             lines += f"  Nest {nest}, line {2 + at * nest_count + nest}\n"
             lines += f"    Noted {in_words(eggs, chicks)}, down from {in_words(*held)}"
-            lines += f" on {first_visit + datetime.timedelta(before)}.\n"
+            lines += f" on {FIRST_VISIT + datetime.timedelta(before)}.\n"
     return lines
 
 
 # `--losses` adds its section and nothing else, on a day of hatching and on one of leaving.
 summary, rest = result.stdout.split("\n\n", 1)
 for at in 51 // interval, 120 // interval:
-    date = first_visit + datetime.timedelta(days[at])
+    date = FIRST_VISIT + datetime.timedelta(days[at])
     lines = losses_at(at) or "  None.\n"
     began = time.monotonic()
     option = ["--losses", f"{date}"]

@@ -7,23 +7,21 @@ import random
 import re
 import sys
 
-from season import contents, misnumbered, report, side_by_side, swapped
+from season import LENGTH, contents, misnumbered, report, side_by_side, swapped, true_clutch
 
 seed, interval, seconds = map(int, sys.argv[1:] or [1, 3, 10])
 rng = random.Random(seed)
-days = range(0, 150, interval)
+days = range(0, LENGTH, interval)
+
+
+def true_life(laid, due):
+    lost = laid + rng.randint(1, 30)
+    gone = due + rng.randint(1, 90)
+    return (laid, lost, lost) if rng.random() < 0.2 else (laid, due, gone)
 
 
 def true_lives():
-    lives, laid = [], rng.randint(5, 25)
-    for _ in range(rng.choice([1, 2, 2])):
-        hatched = laid + rng.randint(34, 37)
-        lost = laid + rng.randint(1, 30)
-        lives.append((laid, hatched, hatched + rng.randint(1, 90)))
-        if rng.random() < 0.2:
-            lives[-1] = (laid, lost, lost)
-        laid += rng.randint(2, 4)
-    return lives
+    return true_clutch(rng, rng.randint(5, 25), [1, 2, 2], true_life)
 
 
 def miscounted(rows, slip_days):

@@ -1,22 +1,57 @@
-"""Makes up a season's notes, and times the built program on them."""
+"""What the scripts share, to make up a season's notes and run the built program on them.
+
+A day is counted from the first visit. A life is the days on which an egg is (laid, hatched, gone),
+and one that never hatches has the last two equal.
+"""
 import datetime
 import os
 import resource
 import subprocess
 
-RANGES = "clutch 2\nlaying 2 to 4\nincubation 34 to 37\nleaving 70 to 90\n"
-FIRST_EGG = "first-egg 2026-10-20 to 2026-11-30\n"
-RELAYING = "relaying 10 to 20\n"
+# Both ends of each are included.
+LAYING = (2, 4)
+INCUBATION = (34, 37)
+LEAVING = (70, 90)
+RELAYING = (10, 20)
+
+FIRST_VISIT = datetime.date(2026, 10, 20)
+LENGTH = 150
+
+
+def ranges_file(clutch=2, has_first_egg=True, may_lay_again=True):
+    """By default, these are the example's ranges, without its `season`."""
+    text = f"clutch {clutch}\n"
+    for name, (least, most) in ("laying", LAYING), ("incubation", INCUBATION), ("leaving", LEAVING):
+        text += f"{name} {least} to {most}\n"
+    if has_first_egg:
+        text += "first-egg 2026-10-20 to 2026-11-30\n"
+    if may_lay_again:
+        text += "relaying {} to {}\n".format(*RELAYING)
+    return text
 
 
 def date(day):
-    return datetime.date(2026, 10, 20) + datetime.timedelta(day)
+    return FIRST_VISIT + datetime.timedelta(day)
 
 
 def contents(lives, day):
     eggs = sum(laid <= day < hatched for laid, hatched, _ in lives)
     chicks = sum(hatched <= day < gone for _, hatched, gone in lives)
     return eggs, chicks
+
+
+def in_words(eggs, chicks):
+    counts = [(eggs, "egg"), (chicks, "chick")]
+    return " and ".join(f"{n} {noun}{'s' * (n > 1)}" for n, noun in counts if n) or "an empty nest"
+
+
+def true_clutch(rng, laid, sizes, life_of):
+    """Draws a clutch of one of these sizes. `life_of(laid, due)` draws what becomes of an egg."""
+    lives = []
+    for _ in range(rng.choice(sizes)):
+        lives.append(life_of(laid, laid + rng.randint(*INCUBATION)))
+        laid += rng.randint(*LAYING)
+    return lives
 
 
 def side_by_side(days, first, second):
@@ -33,26 +68,30 @@ def swapped(rows, slip_days):
     return [(3 - nest if day in slip_days else nest, day, seen) for nest, day, seen in rows]
 
 
+def run(ranges, notes, timeout, options=()):
+    for name, text in ("ranges", ranges), ("notes", notes):
+        with open(name, "w") as file:
+            file.write(text)
+    command = [os.environ["PROGRAM"], "notes", "--ranges", "ranges", *options]
+    return subprocess.run(command, capture_output=True, text=True, timeout=timeout)
+
+
 def processor_time():
     usage = resource.getrusage(resource.RUSAGE_CHILDREN)
     return usage.ru_utime + usage.ru_stime
 
 
-def report(name, rows, seconds, ranges=RANGES + FIRST_EGG + RELAYING):
+def report(name, rows, seconds, may_lay_again=True):
     """Returns the report on these rows of (nest, day, (eggs, chicks)), which has to come in time.
 
     The time is that of all cores together, since other scripts run beside this one.
     """
-    with open("ranges", "w") as file:
-        file.write(ranges)
-    with open("notes", "w") as file:
-        file.write("nest,date,eggs,chicks,view,remark\n")
-        for at, (nest, day, (eggs, chicks)) in enumerate(rows):
-            file.write(f"{nest},{date(day)},{eggs},{chicks},clear,{at}\n")
+    notes = "nest,date,eggs,chicks,view,remark\n"
+    for at, (nest, day, (eggs, chicks)) in enumerate(rows):
+        notes += f"{nest},{date(day)},{eggs},{chicks},clear,{at}\n"
 
     began = processor_time()
-    command = [os.environ["PROGRAM"], "notes", "--ranges", "ranges"]
-    result = subprocess.run(command, capture_output=True, text=True, timeout=4 * seconds)
+    result = run(ranges_file(may_lay_again=may_lay_again), notes, timeout=4 * seconds)
     taken = processor_time() - began
     print(f"{name}: {taken:.1f} s")
     assert taken < seconds, name

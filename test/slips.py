@@ -2,16 +2,11 @@
 """Times the built program on slips that last all season, and checks what it finds."""
 import random
 
-from season import FIRST_EGG, RANGES, contents, date, misnumbered, report, side_by_side, swapped
+from season import LENGTH, contents, date, in_words, misnumbered, report, side_by_side, swapped
 
 TWO_CHICKS = [(10, 45, 125), (13, 48, 128)]
 ONE_CHICK = [(20, 55, 135)]
 LOST = [(15, 30, 30), (18, 30, 30)]
-
-
-def in_words(eggs, chicks):
-    counts = [(eggs, "egg"), (chicks, "chick")]
-    return " and ".join(f"{n} {noun}{'s' * (n > 1)}" for n, noun in counts if n) or "an empty nest"
 
 
 def suspects(rows, histories, rivals):
@@ -34,9 +29,9 @@ def listed(days):
 
 # Two milder slips, whose whole reports are known.
 histories = {1: [(10, 45, 126), (13, 48, 126)], 2: ONE_CHICK}
-rows = side_by_side(range(150), *histories.values())
-rows = misnumbered(rows, range(1, 150, 2), [(15, 31, 31), (19, 31, 31)])
-assert report("misnumbered every other day", rows, 10, RANGES + FIRST_EGG) == f"""\
+rows = side_by_side(range(LENGTH), *histories.values())
+rows = misnumbered(rows, range(1, LENGTH, 2), [(15, 31, 31), (19, 31, 31)])
+assert report("misnumbered every other day", rows, 10, may_lay_again=False) == f"""\
 Checked 375 entries for 2 nests: 60 suspect entries, 0 possible swaps.
 Look again at nest 2.
 
@@ -51,7 +46,7 @@ Histories
 
 histories = {1: TWO_CHICKS, 2: [(21, 55, 145), (23, 24, 24)]}
 rows = swapped(side_by_side(range(124), TWO_CHICKS, ONE_CHICK), range(2, 124, 3))
-assert report("swapped every third day", rows, 10, RANGES + FIRST_EGG) == f"""\
+assert report("swapped every third day", rows, 10, may_lay_again=False) == f"""\
 Checked 248 entries for 2 nests: 75 suspect entries, 1 possible swap.
 Look again at nests 1 and 2.
 
@@ -71,7 +66,7 @@ Histories
 
 # The same slips on every visit and on every other, where a nest may also lay again.
 for interval, seconds in (3, 10), (2, 10), (1, 60):
-    days = range(0, 150, interval)
+    days = range(0, LENGTH, interval)
     rows = side_by_side(days, TWO_CHICKS, ONE_CHICK)
     text = report(f"misnumbered, visits {interval} apart", misnumbered(rows, days, LOST), seconds)
     conflicts = sum(contents(ONE_CHICK, day) != contents(LOST, day) for day in days)
@@ -80,7 +75,7 @@ for interval, seconds in (3, 10), (2, 10), (1, 60):
     text = report(f"swapped, visits {interval} apart", swapped(rows, days[1::2]), seconds)
     assert " to 0.\n" in text
 
-days = range(150)
+days = range(LENGTH)
 rows = side_by_side(days, TWO_CHICKS, ONE_CHICK)
 assert " to 0.\n" in report("every third visit swapped", swapped(rows, days[2::3]), 60)
 
