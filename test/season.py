@@ -18,6 +18,10 @@ FIRST_VISIT = datetime.date(2026, 10, 20)
 LENGTH = 150
 
 
+def is_within(days, span):
+    return span[0] <= days <= span[1]
+
+
 def ranges_file(clutch=2, has_first_egg=True, may_lay_again=True):
     """By default, these are the example's ranges, without its `season`."""
     text = f"clutch {clutch}\n"
