@@ -29,24 +29,22 @@ None.
 
 ## Other rules
 **Histories**
-- One correction is one entry, whether one of its counts is wrong or both, and by however much. A
-  nest's contradictions are the corrections that its best history needs.
 - Whatever happens on a day has happened by that day's visits, so two visits on one day saw the same
   nest.
 - The notes may start or stop at any point in a nest's season.
 - An egg may be lost at any time, or stay unhatched for good. It's never suspect for being overdue.
 - A chick that's gone before the shortest time for leaving was lost. After that, it left. It can't
   come back, or stay past the longest time.
-- A setback is an egg that never hatches or a chick that's lost. Of histories with as many setbacks,
-  the one with fewer eggs wins, and then the one with later dates. All three count both clutches.
+- Of histories that tie on setbacks too, the one with fewer eggs wins, and then the one with later
+  dates. All three are counted over both clutches.
 - A loss before a replacement is dated earlier than its clear view only if `relaying` requires that,
   or if the chick would by then have been old enough to leave.
 - If the nest was first seen empty by several entries on one day, the line between two clutches
   names the lowest of their lines.
 
 **Swaps**
-- A swap exchanges all of the two nests' entries on its days. It's built from runs of days, the most
-  helpful first. Ties go to fewer replacements, then to fewer setbacks, and then to fewer days.
+- A swap takes all of both nests' entries on its days. It's built from runs of days, the most helpful
+  first. Ties go to fewer replacements, then to fewer setbacks, and then to fewer days.
 - A swap gives way to a shorter one that does as well, if that has just one or two days, the same
   days but for one, or all the other days.
 - After a swap, a replacement has to be borne out by the entries that its nest then has.

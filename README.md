@@ -1,8 +1,13 @@
 # Impossible Nest Histories
 
-`nestcheck` finds the most plausible life story behind each penguin nest's visit notes. It lists the
-entries that don't fit, and neighboring nests whose notes look swapped, so that someone can look
+Field workers visit numbered penguin nests every few days, and note the eggs and chicks that they can
+see. `nestcheck` reads those notes and finds the most plausible life story behind each nest. It lists
+the entries that don't fit, and neighboring nests whose notes look swapped, so that someone can look
 again tomorrow.
+
+## Running it
+It needs two files: the notes, and your team's ranges for laying, incubation and leaving the nest. From
+the top of this project, these commands build it and check the example's notes:
 
     stet build -o tmp/nestcheck
     tmp/nestcheck example/notes.csv --ranges example/ranges.txt
@@ -41,39 +46,31 @@ That prints:
         Egg 3: laid by 2026-11-26, hatched by 2026-12-30, due to leave by 2027-03-30
         Egg 4: laid by 2026-11-30, due to hatch by 2027-01-06
 
-It exits with 0 if nothing is suspect, 1 if something is, 2 if the input can't be read, and 3 if the
-report couldn't be written. Warnings go to standard error, and only when no input is refused. They
-change neither the report nor the exit code.
+Here, nests 11 and 12 were probably mixed up on November 26, and nest 13's chick was noted too early
+to be real. Nest 14 lost its eggs and laid again, which isn't suspect.
 
-## A day's losses
-To see where to look for the cause of a loss, add `--losses DATE`:
+The program exits with 0 if nothing is suspect, 1 if something is (as here), 2 if the input can't be
+read, and 3 if the report couldn't be written. Warnings go to standard error, and only when no input
+is refused. They change neither the report nor the exit code.
 
-    tmp/nestcheck example/notes.csv --ranges example/ranges.txt --losses 2026-11-10
-
-That adds one section, straight after the summary, and changes nothing else:
-
-    Losses on 2026-11-10
-      Nest 14, line 13
-        Noted an empty nest, down from 2 eggs on 2026-11-06.
-
-A nest is listed if a clear view that day notes fewer eggs and chicks, added together, than its
-history has at its visit before. That's its latest earlier date with an entry that's neither suspect
-nor a blank view, and a nest that has none isn't listed.
-- "Down from" gives what the history has on that date, which may include an egg that nobody saw.
-- Those that have left since are taken off before comparing, though "down from" still shows them.
-- Suspect entries are passed over. So are obscured views, which never prove a loss. Of several
-  entries that show one, the lowest line is named.
-- If no nest is listed, the section says `None.`, or `No visits.` if no entry has that date.
-- DATE may be any day, since later entries still count toward the histories. One that isn't a real
-  date, written as in the notes, is refused with exit code 2.
-- Not every loss in a history gets listed. For example, a new egg can make up the total, or an egg
-  can come and go between two visits. But a nest that laid again is listed on some day.
+## The words that it uses
+- An **entry** is one row of the notes, which says what someone saw at one nest on one day.
+- A view is **clear** if the whole nest could be seen, so that its counts are exact. It's **obscured**
+  if a sitting adult hid the contents, and then its counts are only minimums.
+- A **blank view** is an obscured one that notes no egg and no chick. It says nothing about the nest.
+- A **history** says when each of a nest's eggs was laid, and what became of it. The eggs that are
+  laid in one series are a **clutch**, and a second clutch is a **replacement**.
+- An entry is **suspect** if it doesn't fit its nest's history. Each needs one **correction**, whether
+  one of its counts is wrong or both, and by however much.
+- A nest's **contradictions** are the fewest corrections that any possible history of it needs. So it
+  has as many contradictions as suspect entries.
+- A **setback** is an egg that never hatches, or a chick that's lost. It isn't suspect in itself.
+- A **swap** exchanges two neighboring nests' entries on some of the days that both were visited. It's
+  only suggested if it would leave the two with fewer contradictions between them.
 
 ## What it reads
 **The notes** are one season's, in CSV, with a row for each visit to a nest, in any order. Other
-columns are ignored. If a sitting adult hid the contents, the view is `obscured`, and the counts are
-only minimums, which may be left blank. A *blank view* is an obscured one that notes no egg and no
-chick, by blanks or by zeros.
+columns are ignored. In an `obscured` view, a count may be left blank, which is the same as 0.
 
     nest,date,eggs,chicks,view
     11,2026-12-14,0,2,clear
@@ -97,22 +94,6 @@ counted. Ignored columns are compared too, so two workers who give their names g
 An entry that's dated outside the `season` is refused, which catches a mistyped year. The season
 limits only the entries, so a history may reach outside it.
 
-**A replacement clutch** is only considered if the ranges have `relaying`, and then only if:
-- The first clutch failed wholly. Every egg was lost, or hatched and its chick was lost. A chick that
-  left, or an egg that stays, rules it out.
-- The first clutch was seen. An entry that fits the history, clear or obscured, notes an egg or a
-  chick of it.
-- The nest was seen empty. A clear view notes no eggs and no chicks, on or after the day of the last
-  loss, and before the day of the replacement's first egg.
-
-A nest has one replacement at most. `clutch`, `laying`, `incubation` and `leaving` apply to each
-clutch by itself, and `first-egg` only to the first. A history that breaks any of this isn't
-possible, however well it would fit.
-
-An egg that nobody saw may stretch the time to a replacement. One entry is enough for a first clutch
-to count as seen, so where no clear view rules it out, a history may give that clutch one more egg,
-which is lost late enough for `relaying`.
-
 **Neighbors** are nests with consecutive numbers. If yours aren't, add `--neighbors FILE`, which is
 CSV with the columns `nest` and `neighbor`, and a row for each pair. One warning names all the listed
 nests that have no notes, since their pairs can't be tried.
@@ -123,9 +104,9 @@ out. The separator is the first of comma, semicolon, tab and bar (`|`) that give
 required column.
 
 ## Reading the report
-- A history has the fewest suspect entries that any could. Eggs and chicks may be lost, which isn't
-  suspect in itself, but of two histories that fit equally well, one clutch beats two, and then
-  the one with fewer setbacks wins.
+- A history is *possible* if it keeps to the ranges, and to the rules below for a replacement. The
+  report gives a possible one with the fewest suspect entries. Of two that fit equally well, one
+  clutch beats two, and then the one with fewer setbacks wins.
 - Its dates are the latest that suit it, and so are worded "by". Where the ranges require it, a loss
   before a replacement is dated earlier than the clear view that shows it.
 - What comes after a nest's last entry that's neither suspect nor a blank view is worded as due.
@@ -144,12 +125,53 @@ required column.
 - Without a `season`, dates are taken as written, so a mistyped year can go unnoticed or make a right
   entry the suspect.
 
+## Nests that lay again
+A replacement clutch is only considered if the ranges have `relaying`, and then only if:
+- The first clutch failed wholly. Every egg was lost, or hatched and its chick was lost. A chick that
+  left, or an egg that stays, rules it out.
+- The first clutch was seen. An entry that fits the history, clear or obscured, notes an egg or a
+  chick of it.
+- The nest was seen empty. A clear view notes no eggs and no chicks, on or after the day of the last
+  loss, and before the day of the replacement's first egg.
+
+A nest has one replacement at most. `clutch`, `laying`, `incubation` and `leaving` apply to each
+clutch by itself, and `first-egg` only to the first. A history that breaks any of this isn't
+possible, however well it would fit.
+
+An egg that nobody saw may stretch the time to a replacement. One entry is enough for a first clutch
+to count as seen, so where no clear view rules it out, a history may give that clutch one more egg,
+which is lost late enough for `relaying`.
+
+## A day's losses
+To see where to look for the cause of a loss, add `--losses DATE`:
+
+    tmp/nestcheck example/notes.csv --ranges example/ranges.txt --losses 2026-11-10
+
+That adds one section, straight after the summary, and changes nothing else:
+
+    Losses on 2026-11-10
+      Nest 14, line 13
+        Noted an empty nest, down from 2 eggs on 2026-11-06.
+
+A nest is listed if a clear view that day notes fewer eggs and chicks, added together, than its
+history has at its visit before. That's its latest earlier date with an entry that's neither suspect
+nor a blank view, and a nest that has none isn't listed.
+- "Down from" gives what the history has on that date, which may include an egg that nobody saw.
+- Chicks that have left since are taken off before comparing, even if they were still eggs on that
+  date. "Down from" still shows them.
+- Suspect entries are passed over. So are obscured views, which never prove a loss. Of several
+  entries that show one, the lowest line is named.
+- If no nest is listed, the section says `None.`, or `No visits.` if no entry has that date.
+- DATE may be any day, even one outside the season, and later entries still count toward the
+  histories. One that isn't a real date, written as in the notes, is refused with exit code 2.
+- Not every loss in a history gets listed. For example, a new egg can make up the total, or an egg
+  can come and go between two visits. But a nest that laid again is listed on some day.
+
 ## What's proved
 These hold for any entries and ranges, once they've been read. They're about what the program finds.
 That the report then prints all of it, and rightly, is only tested.
 
-A history is *possible* if it keeps to the ranges and to the rules above for a replacement. The
-proposed one may not be what really happened. It can have an egg that nobody saw, or take a chick that
+The proposed history may not be what really happened. It can have an egg that nobody saw, or take a chick that
 left for one that was lost. And true notes can be suspect, as when a nest lays again without having
 been seen empty.
 
