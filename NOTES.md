@@ -29,8 +29,7 @@ None.
 
 ## Other rules
 **Histories**
-- Whatever happens on a day has happened by that day's visits, so two visits on one day saw the same
-  nest.
+- Whatever happens on a day has happened by that day's visits.
 - The notes may start or stop at any point in a nest's season.
 - An egg may be lost at any time, or stay unhatched for good. It's never suspect for being overdue.
 - A chick that's gone before the shortest time for leaving was lost. After that, it left. It can't

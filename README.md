@@ -69,16 +69,17 @@ is refused. They change neither the report nor the exit code.
   only suggested if it would leave the two with fewer contradictions between them.
 
 ## What it reads
-**The notes** are one season's, in CSV, with a row for each visit to a nest, in any order. Other
-columns are ignored. In an `obscured` view, a count may be left blank, which is the same as 0.
+**The notes** are one season's, in CSV, with a row for each visit to a nest, in any order. They need
+the five columns below, and any others are ignored. In an `obscured` view, a count may be left blank,
+which is the same as 0.
 
     nest,date,eggs,chicks,view
     11,2026-12-14,0,2,clear
     11,2026-12-22,0,1,obscured
 
-Each row is one observation, so a miscount that's pasted twice can outvote a right entry. A row whose
-cells all equal an earlier row's, apart from spaces around them, gets a warning, and both are still
-counted. Ignored columns are compared too, so two workers who give their names get no warning.
+A row whose cells all equal an earlier row's, apart from spaces around them, gets a warning, and both
+are still counted. Ignored columns are compared too, so two workers who give their names get no
+warning.
 
 **The ranges** are a text file:
 
@@ -113,17 +114,11 @@ required column.
 - A history without eggs says `no eggs seen` if all the entries on the nest's latest date are blank
   views, and otherwise `no eggs`.
 - Laying again isn't suspect. The line between the clutches names the first view of the empty nest,
-  so that it can be checked. A single miscount in a nest that has failed can pass for a replacement.
-- Without `relaying`, a replacement clutch shows up as suspect entries, and often as a swap too.
+  so that it can be checked.
 - When the notes can't say which entry is wrong, a suspect has a line "Or this is right, and the
   notes are wrong on…", with one alternative. It needs as many corrections as the proposed history,
   so one that names several entries also clears other suspects.
-- Swaps that clear up the most come first. One that removes a single contradiction is often just a
-  miscount that happens to fit next door.
-- Only visits on the same day are swapped, so neighbors that are never visited on the same day never
-  get a swap. Rarely, a swap is missed, or names more days than it needs to.
-- Without a `season`, dates are taken as written, so a mistyped year can go unnoticed or make a right
-  entry the suspect.
+- Swaps that clear up the most come first.
 
 ## Nests that lay again
 A replacement clutch is only considered if the ranges have `relaying`, and then only if:
@@ -137,10 +132,6 @@ A replacement clutch is only considered if the ranges have `relaying`, and then 
 A nest has one replacement at most. `clutch`, `laying`, `incubation` and `leaving` apply to each
 clutch by itself, and `first-egg` only to the first. A history that breaks any of this isn't
 possible, however well it would fit.
-
-An egg that nobody saw may stretch the time to a replacement. One entry is enough for a first clutch
-to count as seen, so where no clear view rules it out, a history may give that clutch one more egg,
-which is lost late enough for `relaying`.
 
 ## A day's losses
 To see where to look for the cause of a loss, add `--losses DATE`:
@@ -164,16 +155,50 @@ nor a blank view, and a nest that has none isn't listed.
 - If no nest is listed, the section says `None.`, or `No visits.` if no entry has that date.
 - DATE may be any day, even one outside the season, and later entries still count toward the
   histories. One that isn't a real date, written as in the notes, is refused with exit code 2.
-- Not every loss in a history gets listed. For example, a new egg can make up the total, or an egg
-  can come and go between two visits. But a nest that laid again is listed on some day.
+- A nest that laid again is listed on some day.
+
+## Limits
+The report gives the most plausible story, which may not be what really happened.
+
+**Histories and suspects**
+- A history can have an egg that nobody saw, if that lets more entries fit. For example, where no clear
+  view rules it out, a first clutch may get one more egg, which is lost late enough for `relaying`.
+- A chick that's lost near leaving age, or whose age isn't known, can be taken to have left. A chick
+  that left can also be taken for one that was lost.
+- True notes can be suspect, as when a nest lays again without having been seen empty. Without
+  `relaying`, a replacement clutch shows up as suspect entries, and often as a swap too.
+- A single miscount in a nest that has emptied can pass for a replacement.
+- Each row is one observation, so a miscount that's pasted twice can outvote a right entry.
+- Without a `season`, dates are taken as written, so a mistyped year can go unnoticed or make a right
+  entry the suspect.
+
+**Swaps**
+- A swap that removes a single contradiction is often just a miscount that happens to fit next door.
+- A nest that lays after `first-egg` ends can get a convincing swap, though its notes are true.
+- A swap can name days that were all noted rightly, and none of those that were really mixed up.
+- Rarely, a swap is missed, or names more days than it needs to. For example, two mix-ups that only
+  help when both are undone can be missed.
+- Only visits on the same day are swapped, so neighbors that are never visited on the same day never
+  get a swap.
+- A list of neighbors with no rows turns swaps off, and pairs in a third column are ignored. Neither
+  gets a warning.
+
+**A day's losses**
+- Not every loss in a history gets listed. For example, a new egg can make up the total, or an egg can
+  come and go between two visits.
+- A listed loss may rest on an entry that the same report would swap.
+- Two visits on one day are taken to have seen the same nest. So a loss between them makes one of them
+  suspect, and may not be listed that day.
+
+**Time**
+- Each egg that's added to `clutch` makes the program at least ten times slower, so above 4 it prints a
+  warning.
+- Notes with many wrong entries are slow to check. With a clutch of 3 or more, or with far wider ranges
+  than the example's, the slips that are timed under [Speed](#speed) can take minutes or longer.
 
 ## What's proved
 These hold for any entries and ranges, once they've been read. They're about what the program finds.
 That the report then prints all of it, and rightly, is only tested.
-
-The proposed history may not be what really happened. It can have an egg that nobody saw, or take a chick that
-left for one that was lost. And true notes can be suspect, as when a nest lays again without having
-been seen empty.
 
 **Histories and suspects**
 - Each chick comes from exactly one earlier egg, and each history keeps to the ranges.
@@ -231,9 +256,8 @@ been seen empty.
   with the code. The model has its own.
 - **Finding the swaps that help, and which days they name.** In the model's world, no single run of
   days would help more than what's suggested, and the shorter swaps that NOTES.md lists would all do
-  worse. Two mix-ups that only help when both are undone can be missed. Nests with many
-  contradictions have their swaps scored in a quicker way, which is tested to give the same scores
-  and to pick the same days.
+  worse. Nests with many contradictions have their swaps scored in a quicker way, which is tested to
+  give the same scores and to pick the same days.
 - **The rest of reading:** that a sound file is accepted, the ranges, the list of neighbors, the
   separator, what a cell says, which lines are blank, and that each bad line is named.
 - **That a season accepts the entries inside it,** and then changes nothing in the report.
@@ -260,5 +284,20 @@ and `test/drawn_slips.py` try such notes, and fail if they're slow.
 | Chicks wander, and are often missed | 0.3 | 0.6 | 3 |
 | The notes are pure noise | 0.6 | 8 | 40 |
 
-Each egg that's added to `clutch` makes it at least ten times slower, so above 4 the program prints a
-warning. With 3 or more, or with far wider ranges, slips like these can still take minutes or longer.
+## Working on it
+NOTES.md has the rules that a change has to keep. These two commands check all the proofs and tests:
+
+    stet prove --thorough
+    stet test --thorough --scripts
+
+| To change | Start in |
+|-|-|
+| The command, and how it reads its files | `src/main.stet`, `notes.stet`, `ranges.stet` and `neighbors.stet` |
+| Which histories are possible | `src/history.stet` |
+| The search for the best history | `src/search.stet`, `clutch_search.stet` and `relaying.stet` |
+| Swaps | `src/swaps.stet` |
+| What's printed | `src/report.stet` and `losses.stet` |
+
+A module's tests are beside it, and those of the whole command are in `src/main.tests` and
+`src/command/`. The scripts in `test/` run the built program. `src/model.tests`, `src/reader.tests` and
+the scripts have their own reading of the rules, so they must never call the code that they check.
